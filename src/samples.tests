@@ -1,0 +1,24 @@
+// Rivers and fields for the other tests.
+import ./grid { Field }
+import ./river { Heading, River }
+
+// Reads headings such as "EENE".
+pub fn headings(letters: Str) -> List<Heading> {
+  letters.lower_ascii().bytes.map(letter => {
+    Heading.all.first_where(heading => heading.name[0] == letter) else panic("not a heading")
+  })
+}
+
+pub fn river_along(letters: Str) -> River {
+  River.follow(headings(letters)) else panic("not a river")
+}
+
+pub fn field_named(name: Str) -> Field { Field.parse(name) else panic("not a field") }
+
+pub const straight = "EEEEEEEEEEEEEEEEEE"
+
+// One broad bend to the north, around G4 to J5.
+pub const bend = "EEEEEENNEEEESSEEEEEEEE"
+
+// A loop to the north, around F3 to H4, whose neck is G5.
+pub const oxbow = "EEEEEENWNNEEESSWSEEEEEEEEEEE"
