@@ -48,5 +48,9 @@ pub fn Field.has_corner(self, corner: Corner) -> Bool {
   @column <= corner.x <= @column + 1 and @row <= corner.y <= @row + 1
 }
 
+pub fn Field.corner_opposite(self, corner: Corner) -> Corner {
+  Corner { x: 2 * @column + 1 - corner.x, y: 2 * @row + 1 - corner.y }
+}
+
 // Whether the corner is clear of the valley's outer edge.
 pub fn Corner.is_inland(self) -> Bool { 0 < @x < width and 0 < @y < height }

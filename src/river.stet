@@ -1,4 +1,4 @@
-// The river's course between the fields.
+// The river's course between the fields, and the two ways in which it can move.
 import ./grid { Corner, Field, height, width }
 
 pub const source = Corner { x: 0, y: height / 2 }
@@ -76,4 +76,75 @@ pub fn River.bank_of(self, field: Field) -> Bank {
   })
 
   if crossings % 2 == 0 { :north } else { :south }
+}
+
+pub type Movement = creep | cutoff
+
+// Moves the river when a field on its bank gives way. If the river touches the field in one place,
+// it creeps around to the field's other side. If it touches it in two, the field is the neck of a
+// loop, and the river leaves the loop.
+pub fn River.break_through(edit self, field: Field) -> Movement {
+  require not field.is_rim()
+  require @runs_beside(field)
+
+  // Creep leaves the rest of the river where it was. Anything more is a cutoff.
+  claim (result == :creep)
+    == every corner in old @course { field.has_corner(corner) or @course.has(corner) }
+
+  // Either way, the new channel runs along this field.
+  claim every corner in @course { field.has_corner(corner) or (old @course).has(corner) }
+
+  first = @course.find_where(corner => field.has_corner(corner)) else panic("it's on the bank")
+  last = @course.find_last_where(corner => field.has_corner(corner)) else panic("it's on the bank")
+  is_neck = @course[first..last].any(corner => not field.has_corner(corner))
+  channel = if is_neck { @shortcut(first, last) } else { @detour(field, first, last) }
+  @reroute(first, last, channel)
+  if is_neck { :cutoff } else { :creep }
+}
+
+// Returns the corners on the way from first to last around the field's dry sides.
+fn River.detour(self, field: Field, first: Size, last: Size) -> List<Corner> {
+  from = @course[first]
+  to = @course[last]
+  if are_opposite(from, to) { return [field.corner_opposite(@course[first + 1])] }
+  if last == first + 1 {
+    return [field.corner_opposite(to), field.corner_opposite(from)]
+  }
+
+  []
+}
+
+// Returns the corners on the shortest way from first to last. Of two ways, it takes the one that
+// already has water in it.
+fn River.shortcut(self, first: Size, last: Size) -> List<Corner> {
+  from = @course[first]
+  to = @course[last]
+  if not are_opposite(from, to) { return [] }
+  turning = Corner { x: from.x, y: to.y }
+  [if @course.has(turning) { turning } else { Corner { x: to.x, y: from.y } }]
+}
+
+fn are_opposite(a: Corner, b: Corner) -> Bool { a.x != b.x and a.y != b.y }
+
+// Replaces the corners between first and last with the channel.
+fn River.reroute(edit self, first: Size, last: Size, channel: [Corner]) {
+  proved require first < last < @course.size and channel.size <= 2
+  proved require if channel.is_empty() {
+    are_neighbors(@course[first], @course[last])
+  } else {
+    are_neighbors(@course[first], channel[0])
+      and are_neighbors(channel[channel.size - 1], @course[last])
+  }
+
+  proved require if channel.size == 2 { are_neighbors(channel[0], channel[1]) }
+  proved require every corner in channel { corner.is_inland() }
+  proved require every corner in channel {
+    every at in 0..@course.size {
+      if at <= first or at >= last { @course[at] != corner }
+    }
+  }
+
+  claim @course == (old @course)[..first + 1] + channel + (old @course)[last..]
+
+  @course = @course[..first + 1] + channel + @course[last..]
 }

@@ -1,3 +1,4 @@
+import random
 import ./grid { all_fields }
 import ./samples { bend, field_named, headings, oxbow, river_along, straight }
 
@@ -35,4 +36,74 @@ test "each stretch has a field on each bank" {
 test "a straight river runs beside two rows" {
   river = river_along(straight)
   for field in all_fields { expect river.runs_beside(field) == (field.row is 4 | 5) }
+}
+
+fn fields_that_changed_banks(before: River, after: River) -> List<Text> {
+  all_fields.filter(field => before.bank_of(field) != after.bank_of(field)).map(field => "{field}")
+}
+
+test "the river creeps around a field with one, two or three wet sides" {
+  var river = river_along(straight)
+  expect river.break_through(field_named("C5")) == :creep
+  expect river == river_along("EENESEEEEEEEEEEEEEEE")
+  expect river.break_through(field_named("D5")) == :creep
+  expect river == river_along("EENEESEEEEEEEEEEEEEE")
+  expect river.break_through(field_named("C5")) == :creep
+  expect river.break_through(field_named("D5")) == :creep
+  expect river == river_along(straight)
+}
+
+test "breaching a neck leaves the loop on the other bank" {
+  var river = river_along(oxbow)
+  expect river.break_through(field_named("G5")) == :cutoff
+  expect river == river_along(straight)
+  expect fields_that_changed_banks(river_along(oxbow), river)
+    == ["F3", "G3", "H3", "F4", "G4", "H4", "G5"]
+}
+
+test "a neck can be a field that the river comes back to at one corner" {
+  var river = river_along("EEEEEENNNNEESWSESSEEEEEEEEEE")
+  expect river.break_through(field_named("G4")) == :cutoff
+  expect river == river_along("EEEEEENNEESSEEEEEEEEEE")
+}
+
+// Finds the north bank by spreading from the north rim without crossing the river.
+fn north_bank(river: River) -> Set<Field> {
+  stretches = river.stretches()
+  var reached = Set.of([all_fields[0]]), waiting: List<Field> = [all_fields[0]]
+  while waiting.pop() is some(field) {
+    for heading in Heading.all {
+      next = Field.at(field.column + heading.dx, field.row + heading.dy) else continue
+      is_wet = stretches.any(stretch => {
+        [field, next].all(side => side.has_corner(stretch.from) and side.has_corner(stretch.to))
+      })
+
+      if not is_wet and not reached.has(next) {
+        reached.add(next)
+        waiting.push(next)
+      }
+    }
+  }
+
+  reached
+}
+
+test "however the banks give way, creep moves one field and a cutoff moves a loop" (seed: u32) {
+  var river = river_along(oxbow), rng = random.new(seed)
+  for _ in 0..30 {
+    stretch = rng.choice(river.stretches()) else panic("a river has stretches")
+    field = stretch.field_on(if rng.chance(0.5) { :north } else { :south })
+    if field.is_rim() { continue }
+    before = river
+    match river.break_through(field) {
+      :creep => expect fields_that_changed_banks(before, river) == ["{field}"]
+      :cutoff => {
+        expect river.course.size < before.course.size
+        expect not fields_that_changed_banks(before, river).is_empty()
+      }
+    }
+  }
+
+  north = north_bank(river)
+  for field in all_fields { expect (river.bank_of(field) == :north) == north.has(field) }
 }
