@@ -19,6 +19,10 @@ spec fn are_neighbors(a: Corner, b: Corner) -> Bool { (a.x - b.x).abs() + (a.y -
 // The north bank is the one that reaches the valley's north rim, whichever way a stretch runs.
 pub type Bank = north | south
 
+pub fn Bank.opposite(self) -> Bank {
+  if self == :north { :south } else { :north }
+}
+
 pub table Heading | dx: Int | dy: Int {
   north           | 0       | -1
   east            | 1       | 0
@@ -51,6 +55,14 @@ pub fn River.stretches(self) -> List<Stretch> {
 pub fn River.flows_along(self, stretch: Stretch) -> Bool {
   at = @course.find(stretch.from) else return false
   @course.get(at + 1) == stretch.to
+}
+
+// Returns 1 where the course turns right, which swings the water at the north bank, and -1 where it
+// turns left. It's straight at each end, and beyond them.
+pub fn River.turn(self, at: Int) -> Int {
+  if at < 1 or at > @course.size - 2 { return 0 }
+  (before, here, after) = (@course[at - 1], @course[at], @course[at + 1])
+  (here.x - before.x) * (after.y - here.y) - (here.y - before.y) * (after.x - here.x)
 }
 
 // Returns the field beside the stretch on that bank.

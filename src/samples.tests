@@ -1,6 +1,7 @@
-// Rivers and fields for the other tests.
-import ./grid { Field }
+// Rivers, fields and terrain for the other tests.
+import ./grid { Field, field_count }
 import ./river { Heading, River }
+import ./terrain { Ground, Soil, Terrain }
 
 // Reads headings such as "EENE".
 pub fn headings(letters: Str) -> List<Heading> {
@@ -14,6 +15,10 @@ pub fn river_along(letters: Str) -> River {
 }
 
 pub fn field_named(name: Str) -> Field { Field.parse(name) else panic("not a field") }
+
+pub fn bare_terrain(letters: Str, soil: Soil = :loam) -> Terrain {
+  Terrain { river: river_along(letters), grounds: [Ground.new(soil); field_count] }
+}
 
 pub const straight = "EEEEEEEEEEEEEEEEEE"
 
