@@ -1,7 +1,7 @@
 // Rivers, fields and terrain for the other tests.
 import ./grid { Field, field_count }
 import ./river { Heading, River }
-import ./terrain { Ground, Soil, Terrain }
+import ./terrain { Ground, Order, Soil, Terrain, Work }
 
 // Reads headings such as "EENE".
 pub fn headings(letters: Str) -> List<Heading> {
@@ -15,6 +15,8 @@ pub fn river_along(letters: Str) -> River {
 }
 
 pub fn field_named(name: Str) -> Field { Field.parse(name) else panic("not a field") }
+
+pub fn order_to(work: Work, name: Str) -> Order { Order { work, field: field_named(name) } }
 
 pub fn bare_terrain(letters: Str, soil: Soil = :loam) -> Terrain {
   Terrain { river: river_along(letters), grounds: [Ground.new(soil); field_count] }

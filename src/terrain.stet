@@ -1,5 +1,5 @@
-// The ground, and how floods wear it away. Nothing here knows who owns what, so erosion can't favor
-// either estate.
+// The ground, and how works and floods change it. Nothing here knows who owns a field or who gave
+// an order, so erosion can't favor either estate.
 import ./grid { Field, field_count }
 import ./river { Bank, Movement, River, Stretch }
 
@@ -10,8 +10,10 @@ pub table Soil | strength: Int {
   clay         | 40
 }
 
+pub type Earthwork = wall | ditch
+
 // `strength` is how much more wear the field can take before it gives way.
-pub data Ground { soil: Soil, is_wooded: Bool, strength: Size }
+pub data Ground { soil: Soil, is_wooded: Bool, strength: Size, earthwork: Earthwork? = none }
 
 pub fn Ground.new(soil: Soil, is_wooded: Bool = false) -> Ground {
   Ground { soil, is_wooded, strength: soil.strength }
@@ -22,6 +24,10 @@ pub table Flood | force: Int {
   high          | 2
   great         | 3
 }
+
+pub type Work = reinforce | clear | dig
+
+pub data Order { work: Work, field: Field }
 
 pub data Terrain { river: River, grounds: [Ground; field_count] }
 
@@ -37,22 +43,68 @@ pub data Aftermath { terrain: Terrain, shifts: List<Shift> }
 // Looking this far lets a broad bend grow, while the turns of a small kink cancel out.
 const turn_weights = [1, 2, 2, 2, 2, 1]
 
+pub const wall_strength = 20
+pub const ditch_strength = 1
+
+// The swing that a ditch draws toward itself.
+const ditch_pull = 6
+
+// The swing that a wall throws at the other bank, and how many stretches downstream it lands.
+const wall_rebound = 3
+const rebound_distances = [2, 3]
+
 pub fn Terrain.ground(self, field: Field) -> Ground { @grounds[field.index()] }
 
-// Returns how hard the bends swing each stretch at its north bank, or if negative at its south.
-fn Terrain.swings(self) -> List<Int> {
-  List.filled_by(@river.course.size - 1, at => {
-    var swing = 0
-    for offset, weight in turn_weights { swing += weight * @river.turn(at + offset - 2) }
-    swing
-  })
+fn Ground.worked(self, work: Work) -> Ground {
+  match work {
+    :reinforce => Ground { ..self, earthwork: :wall, strength: @strength + wall_strength }
+    :clear => Ground { ..self, is_wooded: false }
+    :dig => Ground { ..self, earthwork: :ditch, strength: ditch_strength }
+  }
+}
+
+// Returns the terrain once the order, if there is one, has been carried out.
+pub fn Terrain.worked(self, order: Order?) -> Terrain {
+  Order { work, field } = order else return self
+  var terrain = self
+  terrain.grounds[field.index()] = @ground(field).worked(work)
+  terrain
+}
+
+// Works that are done in the same season have the same effect, whichever is done first.
+pub proof fn neither_order_comes_first(terrain: Terrain, a: Order, b: Order) {
+  require a.field != b.field
+  claim terrain.worked(a).worked(b) == terrain.worked(b).worked(a)
+}
+
+// Returns how hard each stretch swings at its north bank, or if that's negative, at its south bank.
+fn Terrain.swings(self, stretches: [Stretch]) -> List<Int> {
+  var swings = List.filled(stretches.size, 0)
+  for at, stretch in stretches {
+    for offset, weight in turn_weights { swings[at] += weight * @river.turn(at + offset - 2) }
+
+    north = @ground(stretch.field_on(:north)).earthwork
+    south = @ground(stretch.field_on(:south)).earthwork
+    if north == :ditch { swings[at] += ditch_pull }
+    if south == :ditch { swings[at] -= ditch_pull }
+
+    direction = swings[at].sign()
+    if (direction > 0 and north == :wall) or (direction < 0 and south == :wall) {
+      for distance in rebound_distances {
+        if at + distance < swings.size { swings[at + distance] -= direction * wall_rebound }
+      }
+    }
+  }
+
+  swings
 }
 
 // Lists what a flood would do to the banks, from source to mouth. Each stretch strikes at most one.
 pub fn Terrain.strikes(self, flood: Flood) -> List<Strike> {
-  swings = @swings()
+  stretches = @river.stretches()
+  swings = @swings(stretches)
   var strikes = List<Strike>()
-  for at, stretch in @river.stretches() {
+  for at, stretch in stretches {
     swing = swings[at]
     bank: Bank = if swing > 0 { :north } else { :south }
     field = stretch.field_on(bank)

@@ -1,4 +1,4 @@
-import ./samples { bare_terrain, bend, field_named, oxbow, straight }
+import ./samples { bare_terrain, bend, field_named, order_to, oxbow, straight }
 
 fn Terrain.wear_on(self, name: Str, flood: Flood = :low) -> Int {
   @strikes(flood).filter(strike => strike.field == field_named(name)).sum(strike => strike.wear)
@@ -68,4 +68,41 @@ test "over many floods, the rim stands and no field gives way twice in one" (flo
     expect not fields.any(field => field.is_rim())
     terrain = aftermath.terrain
   }
+}
+
+test "a wall adds strength, and throws the current at the other bank downstream" {
+  before = bare_terrain(bend)
+  after = before.worked(order_to(:reinforce, "I3"))
+  expect after.ground(field_named("I3")).strength == 46
+
+  // I3's stretch is followed by J3's, and then by the two that run south beside J4 and J5.
+  expect ["I3", "J3", "K4", "J4", "J5"].map(name => before.wear_on(name)) == [3, 1, 0, 0, 0]
+  expect ["I3", "J3", "K4", "J4", "J5"].map(name => after.wear_on(name)) == [3, 1, 0, 3, 3]
+}
+
+test "a wall that the current doesn't strike throws nothing" {
+  terrain = bare_terrain(bend)
+  expect terrain.worked(order_to(:reinforce, "H4")).strikes(:high) == terrain.strikes(:high)
+}
+
+test "clearing trees lets the current run at full force" {
+  var terrain = bare_terrain(bend)
+  terrain.named("H4").is_wooded = true
+  expect terrain.worked(order_to(:clear, "H4")) == bare_terrain(bend)
+}
+
+test "a ditch starts a bend in a straight river, on either bank" {
+  order = order_to(:dig, each("F5", "F6"))
+  shifts = bare_terrain(straight, :clay).worked(order).flooded(:low).shifts
+  expect shifts.map(shift => (shift.movement, shift.field)) == [(:creep, order.field)]
+}
+
+test "a ditch breaches a neck" {
+  aftermath = bare_terrain(oxbow, :clay).worked(order_to(:dig, "G5")).flooded(:low)
+  expect aftermath.shifts.map(shift => shift.movement) == [:cutoff]
+}
+
+test "a ditch away from the river waits for it" {
+  terrain = bare_terrain(straight).worked(order_to(:dig, "F3"))
+  expect terrain.flooded(:great).terrain == terrain
 }
