@@ -1,7 +1,8 @@
-// Rivers, fields and terrain for the other tests.
+// Rivers, fields and games for the other tests.
+import ./game { Game, season_count }
 import ./grid { Field, field_count }
 import ./river { Heading, River }
-import ./terrain { Ground, Order, Soil, Terrain, Work }
+import ./terrain { Flood, Ground, Order, Soil, Terrain, Work }
 
 // Reads headings such as "EENE".
 pub fn headings(letters: Str) -> List<Heading> {
@@ -20,6 +21,10 @@ pub fn order_to(work: Work, name: Str) -> Order { Order { work, field: field_nam
 
 pub fn bare_terrain(letters: Str, soil: Soil = :loam) -> Terrain {
   Terrain { river: river_along(letters), grounds: [Ground.new(soil); field_count] }
+}
+
+pub fn game_on(take terrain: Terrain, flood: Flood = :low) -> Game {
+  Game.new(terrain, [flood; season_count])
 }
 
 pub const straight = "EEEEEEEEEEEEEEEEEE"

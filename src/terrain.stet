@@ -74,7 +74,9 @@ pub fn Terrain.worked(self, order: Order?) -> Terrain {
 // Works that are done in the same season have the same effect, whichever is done first.
 pub proof fn neither_order_comes_first(terrain: Terrain, a: Order, b: Order) {
   require a.field != b.field
-  claim terrain.worked(a).worked(b) == terrain.worked(b).worked(a)
+  claim if terrain.worked(a) returns with_a and terrain.worked(b) returns with_b {
+    with_a.worked(b) == with_b.worked(a)
+  }
 }
 
 // Returns how hard each stretch swings at its north bank, or if that's negative, at its south bank.
@@ -136,6 +138,7 @@ pub fn Terrain.flooded(self, flood: Flood) -> Aftermath {
       continue
     }
 
+    // allow(slow-guard): only a few fields give way in a flood.
     movement = terrain.river.break_through(field)
     terrain.grounds[field.index()] = Ground.new(:silt)
     shifts.push(Shift { movement, field, facing: strike.facing })

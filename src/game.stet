@@ -1,0 +1,116 @@
+// A game: what each estate may order, and how a season passes.
+import ./grid { Field }
+import ./terrain { Flood, Order, Shift, Terrain, Work }
+import ./treaty { Deeds, Estate }
+
+pub const season_count = 16
+pub const starting_timber = 4
+
+pub type SeasonsPlayed = Int where 0 <= it <= season_count
+
+// The almanac gives each season's flood, and both estates can read it.
+pub type Game {
+  pub readonly terrain: Terrain,
+  pub readonly deeds: Deeds,
+  pub readonly almanac: [Flood; season_count],
+  pub readonly seasons_played: SeasonsPlayed = 0,
+  timber_stocks: [Size; 2] = [starting_timber; 2],
+}
+
+// An estate with no order waits.
+pub data Orders { north: Order? = none, south: Order? = none }
+
+pub table Refusal | reason: Str {
+  not_owned       | "isn't yours"
+  rim             | "is rock"
+  stranded        | "is stranded across the water, where your crew can't go"
+  no_trees        | "has no trees to clear"
+  already_built   | "already has a wall or a ditch"
+  inland          | "isn't on the river's bank"
+  no_timber       | "needs more timber than you have. Clear some trees first"
+}
+
+// The timber that a work brings in, which is negative if it uses some.
+pub table timber_from(work: Work) -> Int {
+  :reinforce => -2
+  :clear     => 3
+  :dig       => -1
+}
+
+pub fn Orders.of(self, estate: Estate) -> Order? {
+  if estate == :north { @north } else { @south }
+}
+
+pub fn Orders.only(estate: Estate, order: Order?) -> Orders {
+  if estate == :north { Orders { north: order } } else { Orders { south: order } }
+}
+
+pub fn Game.new(take terrain: Terrain, almanac: [Flood; season_count]) -> Game {
+  deeds = Deeds.along(terrain.river)
+  Game { terrain, deeds, almanac }
+}
+
+pub fn Game.timber(self, estate: Estate) -> Size { @timber_stocks[Int(estate)] }
+
+pub fn Game.seasons_left(self) -> Int { season_count - @seasons_played }
+
+pub fn Game.is_over(self) -> Bool { @seasons_played == season_count }
+
+// How many more fields the estate holds than its rival.
+pub fn Game.lead(self, estate: Estate) -> Int {
+  @deeds.held_by(estate) - @deeds.held_by(estate.rival())
+}
+
+// Returns why the estate can't give this order, or none if it can.
+pub fn Game.refusal(self, estate: Estate, order: Order) -> Refusal? {
+  // Nobody works a rival's land, or spends timber that they don't have.
+  claim if result is none {
+    @deeds.owner(order.field) == estate and @timber(estate) + timber_from(order.work) >= 0
+  }
+
+  Order { work, field } = order
+  ground = @terrain.ground(field)
+  if @deeds.owner(field) != estate { return :not_owned }
+  if field.is_rim() { return :rim }
+  if @deeds.is_stranded(field, @terrain.river) { return :stranded }
+  if work == :clear and not ground.is_wooded { return :no_trees }
+  if work != :clear and ground.earthwork is not none { return :already_built }
+  if work == :reinforce and not @terrain.river.runs_beside(field) { return :inland }
+  if @timber(estate) + timber_from(work) < 0 { return :no_timber }
+  none
+}
+
+// Waiting is always allowed.
+pub fn Game.allows(self, estate: Estate, order: Order?) -> Bool {
+  given = order else return true
+  @refusal(estate, given) is none
+}
+
+// Carries out both estates' orders, and then the flood comes. Returns how the river shifted.
+pub fn Game.play_season(edit self, orders: Orders) -> List<Shift> {
+  require not @is_over()
+  require @allows(:north, orders.north) and @allows(:south, orders.south)
+
+  // Erosion depends on the ground, the works and the flood, and not on whose they are.
+  spec before = old self
+  spec flood = before.almanac[before.seasons_played]
+  claim @terrain == before.terrain.worked(orders.north).worked(orders.south).flooded(flood).terrain
+  claim result == before.terrain.worked(orders.north).worked(orders.south).flooded(flood).shifts
+
+  // A field changes hands only by creeping, whatever is cut off in the same flood.
+  claim every field: Field {
+    @deeds.owner(field) == before.deeds.owner(field)
+      or any shift in result { shift.movement == :creep and shift.field == field }
+  }
+
+  for estate in Estate.all {
+    if orders.of(estate) is some(order) { @timber_stocks[Int(estate)] += timber_from(order.work) }
+  }
+
+  worked = @terrain.worked(orders.north).worked(orders.south)
+  aftermath = worked.flooded(@almanac[@seasons_played])
+  for shift in aftermath.shifts { @deeds.settle(shift) }
+  @terrain = aftermath.terrain
+  @seasons_played += 1
+  aftermath.shifts
+}

@@ -1,0 +1,61 @@
+import ./samples { bare_terrain, bend, field_named, game_on, order_to, oxbow, straight }
+
+fn wooded_at(name: Str) -> Game {
+  var terrain = bare_terrain(straight)
+  terrain.grounds[field_named(name).index()].is_wooded = true
+  game_on(terrain)
+}
+
+test "an estate may work its own land" {
+  order = each(order_to(:reinforce, "C6"), order_to(:clear, "D8"), order_to(:dig, "E9"))
+  expect wooded_at("D8").refusal(:south, order) is none
+  expect wooded_at("D8").refusal(:north, order) == :not_owned
+}
+
+test "a work needs suitable ground" {
+  var game = wooded_at("D8")
+  expect game.refusal(:south, order_to(each(Work.all), "A6")) == :rim
+  expect game.refusal(:south, order_to(:clear, "C6")) == :no_trees
+  expect game.refusal(:south, order_to(:reinforce, "C7")) == :inland
+  _ = game.play_season(Orders { south: order_to(:reinforce, "C6") })
+  expect game.refusal(:south, order_to(:reinforce, "C6")) == :already_built
+  expect game.refusal(:south, order_to(:dig, "C6")) == :already_built
+}
+
+test "walls and ditches use timber, and clearing brings it in" {
+  var game = wooded_at("D8")
+  _ = game.play_season(Orders { south: order_to(:reinforce, "C6") })
+  _ = game.play_season(Orders { south: order_to(:dig, "C9") })
+  expect (game.timber(:north), game.timber(:south)) == (4, 1)
+  expect game.refusal(:south, order_to(:reinforce, "D6")) == :no_timber
+  _ = game.play_season(Orders { south: order_to(:clear, "D8") })
+  expect game.timber(:south) == 4
+}
+
+test "a breached neck keeps its loop, which can no longer be worked" {
+  var game = game_on(bare_terrain(oxbow))
+  before = game.deeds
+  shifts = game.play_season(Orders { south: order_to(:dig, "G5") })
+  expect shifts.map(shift => shift.movement) == [:cutoff]
+  expect game.deeds == before
+  expect game.refusal(:south, order_to(:dig, "G4")) == :stranded
+  expect game.refusal(:north, order_to(:dig, "G4")) == :not_owned
+}
+
+test "both estates' orders are carried out in one season" {
+  var game = game_on(bare_terrain(straight))
+  _ = game.play_season(Orders { north: order_to(:dig, "D5"), south: order_to(:dig, "M6") })
+  expect game.deeds.owner(field_named("D5")) == :south
+  expect game.deeds.owner(field_named("M6")) == :north
+  expect game.lead(:north) == 0
+}
+
+test "the game ends after the almanac's last flood" {
+  var game = game_on(bare_terrain(bend), :high)
+  for _ in 0..16 {
+    expect not game.is_over()
+    _ = game.play_season(Orders {})
+  }
+
+  expect game.is_over()
+}
