@@ -1,5 +1,5 @@
 // A game: what each estate may order, and how a season passes.
-import ./grid { Field }
+import ./grid { Field, all_fields }
 import ./terrain { Flood, Order, Shift, Terrain, Work }
 import ./treaty { Deeds, Estate }
 
@@ -36,6 +36,9 @@ pub table timber_from(work: Work) -> Int {
   :clear     => 3
   :dig       => -1
 }
+
+const all_orders: List<Order> =
+  all_fields.flat_map(field => { Work.all.map(work => Order { work, field }) })
 
 pub fn Orders.of(self, estate: Estate) -> Order? {
   if estate == :north { @north } else { @south }
@@ -84,6 +87,12 @@ pub fn Game.refusal(self, estate: Estate, order: Order) -> Refusal? {
 pub fn Game.allows(self, estate: Estate, order: Order?) -> Bool {
   given = order else return true
   @refusal(estate, given) is none
+}
+
+pub fn Game.allowed_orders(self, estate: Estate) -> List<Order> {
+  claim every order in result { @refusal(estate, order) is none }
+
+  all_orders.filter(order => @refusal(estate, order) is none)
 }
 
 // Carries out both estates' orders, and then the flood comes. Returns how the river shifted.

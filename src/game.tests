@@ -59,3 +59,8 @@ test "the game ends after the almanac's last flood" {
 
   expect game.is_over()
 }
+
+test "the list of allowed orders leaves none out" (order: Order, estate: Estate) {
+  game = wooded_at("D8")
+  expect game.allowed_orders(estate).has(order) == game.allows(estate, order)
+}

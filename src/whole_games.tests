@@ -1,0 +1,83 @@
+// The rules in NOTES.md, tried on whole games in which both estates give random orders.
+import random { Rng }
+import ./game { Game, Orders }
+import ./grid { Field, all_fields, height }
+import ./river { Heading, River }
+import ./survey
+import ./terrain { Order, Terrain }
+import ./treaty { Estate }
+
+// Works on the banks have the most effect, so this prefers them.
+fn random_order(game: Game, estate: Estate, edit rng: Rng) -> Order? {
+  choices = rng.sample(game.allowed_orders(estate), 4)
+  choices.first_where(order => game.terrain.river.runs_beside(order.field)) else choices.first()
+}
+
+pub fn random_orders(game: Game, edit rng: Rng) -> Orders {
+  north = random_order(game, :north, edit rng)
+  Orders { north, south: random_order(game, :south, edit rng) }
+}
+
+fn mirrored_field(field: Field) -> Field { Field { ..field, row: height - 1 - field.row } }
+
+fn mirrored_order(order: Order?) -> Order? {
+  order.map(given => Order { ..given, field: mirrored_field(given.field) })
+}
+
+fn mirrored_terrain(terrain: Terrain) -> Terrain {
+  headings = terrain.river.stretches().map(stretch => {
+    step = (stretch.to.x - stretch.from.x, stretch.from.y - stretch.to.y)
+    Heading.all.first_where(heading => (heading.dx, heading.dy) == step) else panic("it's one step")
+  })
+
+  var grounds = terrain.grounds
+  for field in all_fields {
+    grounds[field.index()] = terrain.ground(mirrored_field(field))
+  }
+
+  Terrain { river: River.follow(headings) else panic("it's a whole river"), grounds }
+}
+
+test "with north and south swapped, the same game has the opposite result" {
+  seed = each(0..40)
+  var game = survey.new_game(seed), rng = random.new(seed)
+  var mirror = Game.new(mirrored_terrain(game.terrain), game.almanac)
+  while not game.is_over() {
+    expect Set.of(mirror.allowed_orders(:north))
+      == Set.of(game.allowed_orders(:south).filter_map(order => mirrored_order(order)))
+
+    orders = random_orders(game, edit rng)
+    _ = game.play_season(orders)
+    _ = mirror.play_season(Orders {
+      north: mirrored_order(orders.south),
+      south: mirrored_order(orders.north),
+    })
+
+    expect mirror.terrain == mirrored_terrain(game.terrain)
+    for estate in Estate.all { expect mirror.timber(estate) == game.timber(estate.rival()) }
+    for field in all_fields {
+      expect mirror.deeds.owner(mirrored_field(field)) == game.deeds.owner(field).rival()
+    }
+  }
+}
+
+test "the river is the border until the first cutoff, and only creep moves the border" {
+  var cutoff_count = 0
+  for seed in 0..40 {
+    var game = survey.new_game(seed), rng = random.new(seed), has_cutoff = false
+    while not game.is_over() {
+      before = game.deeds
+      shifts = game.play_season(random_orders(game, edit rng))
+      cutoffs = shifts.count(shift => shift.movement == :cutoff)
+      has_cutoff = has_cutoff or cutoffs > 0
+      cutoff_count += cutoffs
+      for field in all_fields {
+        creep = shifts.first_where(shift => shift.movement == :creep and shift.field == field)
+        expect game.deeds.owner(field) == before.owner(creep?.facing else field)
+        expect has_cutoff or not game.deeds.is_stranded(field, game.terrain.river)
+      }
+    }
+  }
+
+  expect cutoff_count >= 20
+}
