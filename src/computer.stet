@@ -1,0 +1,61 @@
+// The computer's choice of works. It's given only the game as both estates see it, so it can't know
+// its rival's order.
+import ./game { Game, Orders, season_count }
+import ./terrain { Order, Shift }
+import ./treaty { Estate }
+
+// How many floods to look ahead.
+pub type Foresight = Int where 1 <= it <= season_count
+
+// A season's shifts, and the game that they leave.
+pub data Outcome { game: Game, shifts: List<Shift> }
+
+// What a lead of one field is worth after each flood, and on top of that after the last one in
+// view.
+const passing_lead_points = 2
+const lasting_lead_points = 4
+
+// Timber is only worth having until there's enough for the next few works.
+const timber_points = 2
+const enough_timber = 4
+
+// Plays out the next floods, supposing that this is the only order that anyone gives.
+pub fn project(game: Game, estate: Estate, order: Order?, foresight: Foresight) -> List<Outcome> {
+  var future = copy game, outcomes = List<Outcome>()
+  for ahead in 0..min(foresight, game.seasons_left()) {
+    shifts = future.play_season(if ahead == 0 { Orders.only(estate, order) } else { Orders {} })
+    outcomes.push(Outcome { game: future, shifts })
+  }
+
+  outcomes
+}
+
+// Scores an order for the estate. Once the end of the game is in view, only the result counts.
+fn outlook(game: Game, estate: Estate, order: Order?, foresight: Foresight) -> Int {
+  outcomes = project(game, estate, order, foresight)
+  last = outcomes.last() else panic("there's a season left to play")
+  lasting = lasting_lead_points * last.game.lead(estate)
+  if last.game.is_over() { return lasting }
+
+  passing = passing_lead_points * outcomes.sum(outcome => outcome.game.lead(estate))
+  lasting + passing + timber_points * min(last.game.timber(estate), enough_timber)
+}
+
+// Tries every allowed order, and returns the one with the best outlook, or none to wait.
+pub fn choose(game: Game, estate: Estate, foresight: Foresight) -> Order? {
+  require not game.is_over()
+
+  // The computer is bound by the same rules as a player.
+  claim game.allows(estate, result)
+
+  var best: Order? = none, best_outlook = outlook(game, estate, none, foresight)
+  for order in game.allowed_orders(estate) {
+    points = outlook(game, estate, order, foresight)
+    if points > best_outlook {
+      best = order
+      best_outlook = points
+    }
+  }
+
+  best
+}

@@ -1,0 +1,61 @@
+import ./samples { bare_terrain, bend, field_named, game_on, order_to, straight }
+import ./survey
+
+// An estate with no foresight always waits.
+fn final_north_lead(seed: Int, north: Foresight?, south: Foresight?) -> Int {
+  var game = survey.new_game(seed)
+  while not game.is_over() {
+    _ = game.play_season(Orders {
+      north: if north is some(foresight) { choose(game, :north, foresight) } else { none },
+      south: if south is some(foresight) { choose(game, :south, foresight) } else { none },
+    })
+  }
+
+  game.lead(:north)
+}
+
+test "a projection is what happens if nobody gives another order" {
+  var game = survey.new_game(3)
+  order = game.allowed_orders(:south)[0]
+  outcomes = project(game, :south, order, 4)
+  expect outcomes.size == 4
+  for ahead, outcome in outcomes {
+    expect game.play_season(Orders { south: if ahead == 0 { order } else { none } })
+      == outcome.shifts
+    expect game == outcome.game
+  }
+}
+
+test "a projection stops at the end of the game" {
+  var game = game_on(bare_terrain(straight))
+  for _ in 0..14 { _ = game.play_season(Orders {}) }
+  expect project(game, :north, none, 4).size == 2
+}
+
+test "it waits when no work would help" {
+  expect choose(game_on(bare_terrain(straight)), each(Estate.all), 4) is none
+}
+
+test "it saves a field from a flood that's three seasons off, if it looks that far" {
+  var terrain = bare_terrain(bend, :clay)
+  terrain.grounds[field_named("H3").index()].strength = 9
+  game = game_on(terrain)
+  expect choose(game, :north, 2) is none
+  expect choose(game, :north, 3) == order_to(:reinforce, "H3")
+}
+
+test "it beats an idle rival from either bank" {
+  seed = each(0..4)
+  expect final_north_lead(seed, north: 4, south: none) > 0
+  expect final_north_lead(seed, north: none, south: 4) < 0
+}
+
+test "looking further ahead wins more land" {
+  set_time_limit(120s)
+  var total = 0
+  for seed in 0..6 {
+    total += final_north_lead(seed, north: 4, south: 1) - final_north_lead(seed, north: 1, south: 4)
+  }
+
+  expect total > 0
+}
