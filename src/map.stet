@@ -1,0 +1,157 @@
+// Draws the valley. Each field is three characters wide, and the river and the border run in the
+// gaps between fields.
+import ./game { Game }
+import ./grid { Corner, Field, column_letter, height, width }
+import ./river { Heading, Stretch }
+import ./terrain { Ground, Soil }
+import ./treaty { Deeds, Estate }
+
+// Gains and losses are the viewer's, and are counted from the `earlier` deeds. A field that's
+// `threatened` is about to give way.
+pub data Marks { viewer: Estate, earlier: Deeds, threatened: List<Field> = [] }
+
+// A piece of a line. `land` is none for the river and the border.
+data Tile { text: Text, land: Estate? = none }
+
+table soil_symbol(soil: Soil) -> Str {
+  :silt => ","
+  :sand => "."
+  :loam => ":"
+  :clay => "="
+}
+
+// The columns say whether the river leaves the corner to the north, east, south and west.
+table river_symbol(north: Bool, east: Bool, south: Bool, west: Bool) -> Str {
+  true | true | _    | _    => "╚"
+  true | _    | _    | true => "╝"
+  _    | true | true | _    => "╔"
+  _    | _    | true | true => "╗"
+  true | _    | _    | _    => "║"
+  _    | _    | _    | _    => "═"
+}
+
+pub fn draw(game: Game, marks: Marks) -> List<Text> {
+  var letters = "  "
+  for column in 0..width { letters.add("   {column_letter(column)}") }
+
+  var lines: List<Text> = [letters]
+  for y in 0..height {
+    if y > 0 { lines.push(paint("", gap_tiles(game, y))) }
+    lines.push(paint("{y + 1}", field_tiles(game, y, marks)))
+  }
+
+  lines
+}
+
+pub fn key(viewer: Estate) -> List<Text> {
+  [
+    "South is shaded.  ═ river  ╌ old border  ^ rock  ♣ trees  # wall  u ditch",
+    "Soil, soft to hard: , silt  . sand  : loam  = clay",
+    "+ gained by {viewer.title}  - lost by {viewer.title}  ! about to give way",
+  ]
+}
+
+fn paint(label: Str, tiles: [Tile]) -> Text {
+  var line = "{label.pad_start(2)} "
+  for tile in tiles {
+    line.add(if tile.land == :south { tile.text.replace(" ", "░") } else { tile.text })
+  }
+
+  line.trim_end()
+}
+
+// A row of fields, and the gaps between them.
+fn field_tiles(game: Game, y: Int, marks: Marks) -> List<Tile> {
+  var tiles = List<Tile>()
+  for x in 0..=width {
+    tiles.push(side_tile(game, Corner { x, y }, :south))
+    if Field.at(x, y) is some(field) {
+      symbols = ground_symbols(field, game.terrain.ground(field)) + mark(field, game.deeds, marks)
+      tiles.push(Tile { text: symbols, land: game.deeds.owner(field) })
+    }
+  }
+
+  tiles
+}
+
+// The gap above a row of fields.
+fn gap_tiles(game: Game, y: Int) -> List<Tile> {
+  var tiles = List<Tile>()
+  for x in 0..=width {
+    tiles.push(corner_tile(game, Corner { x, y }))
+    if x < width { tiles.push(side_tile(game, Corner { x, y }, :east)) }
+  }
+
+  tiles
+}
+
+fn ground_symbols(field: Field, ground: Ground) -> Text {
+  if field.is_rim() { return " ^" }
+  trees = if ground.is_wooded { "♣" } else { " " }
+  match ground.earthwork {
+    some(:wall) => "{trees}#"
+    some(:ditch) => "{trees}u"
+    none => "{trees}{soil_symbol(ground.soil)}"
+  }
+}
+
+fn mark(field: Field, deeds: Deeds, marks: Marks) -> Str {
+  spec was_held = marks.earlier.owner(field) == marks.viewer
+  spec is_held = deeds.owner(field) == marks.viewer
+
+  // Every gain and loss is marked, and nothing else is marked as one.
+  claim (result == "+") == (is_held and not was_held)
+  claim (result == "-") == (was_held and not is_held)
+
+  owner = deeds.owner(field)
+  if owner != marks.earlier.owner(field) {
+    return if owner == marks.viewer { "+" } else { "-" }
+  }
+
+  if marks.threatened.has(field) { "!" } else { " " }
+}
+
+// The side of a field that runs east or south from the corner.
+fn side_tile(game: Game, corner: Corner, heading: Heading) -> Tile {
+  is_level = heading == :east
+  if has_water(game, corner, heading) {
+    return Tile { text: if is_level { "═══" } else { "║" } }
+  }
+
+  Corner { x, y } = corner
+  land = sole_owner(game.deeds, [(x, y), if is_level { (x, y - 1) } else { (x - 1, y) }])
+  if land is none {
+    return Tile { text: if is_level { "╌╌╌" } else { "╎" } }
+  }
+
+  Tile { text: if is_level { "   " } else { " " }, land }
+}
+
+fn corner_tile(game: Game, corner: Corner) -> Tile {
+  if game.terrain.river.course.has(corner) {
+    return Tile {
+      text: river_symbol(
+        north: has_water(game, corner, :north),
+        east: has_water(game, corner, :east),
+        south: has_water(game, corner, :south),
+        west: has_water(game, corner, :west),
+      ),
+    }
+  }
+
+  Corner { x, y } = corner
+  land = sole_owner(game.deeds, [(x - 1, y - 1), (x, y - 1), (x - 1, y), (x, y)])
+  Tile { text: if land is none { "·" } else { " " }, land }
+}
+
+fn has_water(game: Game, corner: Corner, heading: Heading) -> Bool {
+  next = Corner { x: corner.x + heading.dx, y: corner.y + heading.dy }
+  game.terrain.river.flows_along(Stretch { from: corner, to: next })
+    or game.terrain.river.flows_along(Stretch { from: next, to: corner })
+}
+
+// Returns the estate that owns all of these places that are in the valley, if one does.
+fn sole_owner(deeds: Deeds, places: [(Int, Int)]) -> Estate? {
+  fields = places.filter_map(((column, row)) => Field.at(column, row))
+  Estate.all.first_where(estate => fields.all(field => deeds.owner(field) == estate))
+}

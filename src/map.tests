@@ -1,0 +1,65 @@
+import random
+import ./game { Orders }
+import ./grid { all_fields }
+import ./samples { bare_terrain, field_named, game_on, order_to, oxbow }
+import ./survey
+import ./whole_games { random_orders }
+
+// Returns the character that a drawn map has for the field's gain or loss.
+pub fn mark_on(lines: [Text], field: Field) -> Char {
+  lines[1 + 2 * field.row].char_list().get(6 + 4 * field.column) else ' '
+}
+
+test "a cutoff leaves the old border on the map" {
+  var terrain = bare_terrain(oxbow, :clay)
+  terrain.grounds[field_named("C3").index()] = Ground.new(:sand, is_wooded: true)
+  terrain.grounds[field_named("C8").index()] = Ground.new(:loam, is_wooded: true)
+  var game = game_on(terrain)
+  earlier = game.deeds
+  _ = game.play_season(Orders { north: order_to(:dig, "L5"), south: order_to(:dig, "G5") })
+  _ = game.play_season(Orders { north: order_to(:reinforce, "C5"), south: order_to(:dig, "P6") })
+  _ = game.play_season(Orders { north: order_to(:dig, "P2") })
+
+  lines = draw(game, Marks { viewer: :south, earlier, threatened: [field_named("L4")] })
+  expect lines.join("\n") == """
+         A   B   C   D   E   F   G   H   I   J   K   L   M   N   O   P   Q   R
+     1   ^   ^   ^   ^   ^   ^   ^   ^   ^   ^   ^   ^   ^   ^   ^   ^   ^   ^
+
+     2   ^   =   =   =   =   =   =   =   =   =   =   =   =   =   =   u   =   ^
+                           ·╌╌╌·╌╌╌·╌╌╌·
+     3   ^   =  ♣.   =   = ╎░=░░░=░░░=░╎ =   =   =   =   =   =   =   =   =   ^
+                           ·░░░░░░░░░░░·
+     4   ^   =   =   =   = ╎░=░░░=░░░=░╎ =   =   =   =!  =   =   =   =   =   ^
+                           ·╌╌╌·░░░·╌╌╌·           ╔═══╗
+     5   ^   =   #   =   =   = ╎░,░╎ =   =   =   = ║░,+║ =   =   =   =   =   ^
+       ════════════════════════════════════════════╝░░░╚═══════════╗   ╔════════
+     6 ░░^░░░=░░░=░░░=░░░=░░░=░░░=░░░=░░░=░░░=░░░=░░░=░░░=░░░=░░░=░║ ,-║░=░░░^░░
+       ░░░░░░░░░░░░░░░░░░░░░░░░░░░░░░░░░░░░░░░░░░░░░░░░░░░░░░░░░░░░╚═══╝░░░░░░░░
+     7 ░░^░░░=░░░=░░░=░░░=░░░=░░░=░░░=░░░=░░░=░░░=░░░=░░░=░░░=░░░=░░░=░░░=░░░^░░
+       ░░░░░░░░░░░░░░░░░░░░░░░░░░░░░░░░░░░░░░░░░░░░░░░░░░░░░░░░░░░░░░░░░░░░░░░░░
+     8 ░░^░░░=░░♣:░░░=░░░=░░░=░░░=░░░=░░░=░░░=░░░=░░░=░░░=░░░=░░░=░░░=░░░=░░░^░░
+       ░░░░░░░░░░░░░░░░░░░░░░░░░░░░░░░░░░░░░░░░░░░░░░░░░░░░░░░░░░░░░░░░░░░░░░░░░
+     9 ░░^░░░=░░░=░░░=░░░=░░░=░░░=░░░=░░░=░░░=░░░=░░░=░░░=░░░=░░░=░░░=░░░=░░░^░░
+       ░░░░░░░░░░░░░░░░░░░░░░░░░░░░░░░░░░░░░░░░░░░░░░░░░░░░░░░░░░░░░░░░░░░░░░░░░
+    10 ░░^░░░^░░░^░░░^░░░^░░░^░░░^░░░^░░░^░░░^░░░^░░░^░░░^░░░^░░░^░░░^░░░^░░░^░░
+    """
+}
+
+test "the map marks each gain and loss, for either estate, and nothing else" {
+  seed = each(0..10)
+  viewer = each(Estate.all)
+  var game = survey.new_game(seed), rng = random.new(seed)
+  while not game.is_over() {
+    earlier = game.deeds
+    _ = game.play_season(random_orders(game, edit rng))
+    lines = draw(game, Marks { viewer, earlier, threatened: all_fields })
+    for field in all_fields {
+      expect mark_on(lines, field)
+        == match (earlier.owner(field) == viewer, game.deeds.owner(field) == viewer) {
+          (false, true) => '+'
+          (true, false) => '-'
+          else => '!'
+        }
+    }
+  }
+}
