@@ -64,6 +64,8 @@ pub fn Game.lead(self, estate: Estate) -> Int {
   @deeds.held_by(estate) - @deeds.held_by(estate.rival())
 }
 
+pub fn Game.is_stranded(self, field: Field) -> Bool { @deeds.is_stranded(field, @terrain.river) }
+
 // Returns why the estate can't give this order, or none if it can.
 pub fn Game.refusal(self, estate: Estate, order: Order) -> Refusal? {
   // Nobody works a rival's land, or spends timber that they don't have.
@@ -75,7 +77,7 @@ pub fn Game.refusal(self, estate: Estate, order: Order) -> Refusal? {
   ground = @terrain.ground(field)
   if @deeds.owner(field) != estate { return :not_owned }
   if field.is_rim() { return :rim }
-  if @deeds.is_stranded(field, @terrain.river) { return :stranded }
+  if @is_stranded(field) { return :stranded }
   if work == :clear and not ground.is_wooded { return :no_trees }
   if work != :clear and ground.earthwork is not none { return :already_built }
   if work == :reinforce and not @terrain.river.runs_beside(field) { return :inland }

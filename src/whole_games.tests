@@ -74,7 +74,7 @@ test "the river is the border until the first cutoff, and only creep moves the b
       for field in all_fields {
         creep = shifts.first_where(shift => shift.movement == :creep and shift.field == field)
         expect game.deeds.owner(field) == before.owner(creep?.facing else field)
-        expect has_cutoff or not game.deeds.is_stranded(field, game.terrain.river)
+        expect has_cutoff or not game.is_stranded(field)
       }
     }
   }

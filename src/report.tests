@@ -1,0 +1,47 @@
+import ./samples { bare_terrain, game_on, order_to, oxbow, straight }
+
+fn tell(edit game: Game, orders: Orders) -> List<Text> {
+  before = game
+  shifts = game.play_season(orders)
+  season(before, orders, shifts, game)
+}
+
+test "a quiet season" {
+  var game = game_on(bare_terrain(straight), :great)
+  expect tell(edit game, Orders { south: order_to(:reinforce, "C6") })
+    == ["North waited. South built a wall at C6.", "The great flood of season 1: the banks hold."]
+  expect standing(game) == "North has 90 fields and 4 timber. South has 90 fields and 2 timber."
+  expect season_title(game) == "Season 2 of 16"
+}
+
+test "a season with a gain and a cutoff, and one with creep behind the old border" {
+  var game = game_on(bare_terrain(oxbow, :clay))
+  expect tell(edit game, Orders { north: order_to(:dig, "M5"), south: order_to(:dig, "G5") }) == [
+    "North dug a ditch at M5. South dug a ditch at G5.",
+    "The low flood of season 1:",
+    "  South gains M5.",
+    "  CUTOFF! The river breaks through at G5, and the border stays behind.",
+    "  South keeps F3 G3 H3 F4 G4 H4 G5, stranded across the water.",
+  ]
+  expect tell(edit game, Orders { south: order_to(:dig, "G6") })[2..] == [
+    "  The river creeps past G6, with no change of owner.",
+    "  South keeps G6, stranded across the water.",
+  ]
+}
+
+test "the almanac shows the next few floods" {
+  var game = game_on(bare_terrain(straight))
+  expect coming_floods(game) == "Floods to come: low, low, low, low, low, low, ..."
+  for _ in 0..14 { _ = game.play_season(Orders {}) }
+  expect coming_floods(game) == "Floods to come: low, low."
+}
+
+test "the estate with more fields wins" {
+  var game = game_on(bare_terrain(straight))
+  expect verdict(game) == "The treaty has run its term, and it's a draw."
+  _ = game.play_season(Orders { north: order_to(:dig, "M5") })
+  expect verdict(game) == "The treaty has run its term. South wins by 91 fields to 89."
+  _ = game.play_season(Orders { south: order_to(:dig, "C6") })
+  _ = game.play_season(Orders { south: order_to(:dig, "H6") })
+  expect verdict(game) == "The treaty has run its term. North wins by 91 fields to 89."
+}
