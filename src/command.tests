@@ -1,0 +1,14 @@
+test "an order can be written in full or by its first letter" (order: Order) {
+  expect parse("{order.work.name} {order.field}") == :give(order)
+  expect parse("  {order.work.name[..1].upper_ascii()}\t{order.field} ") == :give(order)
+}
+
+test "waiting is an order too" { expect parse(each("wait", "W")) == :give(none) }
+
+test "a work needs one field in the valley" {
+  expect parse(each("dig", "dig Z4", "dig F4 F5", "clear 4", "r F11")) fails :no_field
+}
+
+test "other lines aren't commands" {
+  expect parse(each("", "flood", "wait F4", "quit now", "F4")) fails :unknown
+}

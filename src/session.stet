@@ -1,0 +1,92 @@
+// A player's game against the computer. It takes whole lines, and answers with whole lines.
+import ./command { Command }
+import ./computer { Foresight }
+import ./game { Game, Orders }
+import ./map { Marks }
+import ./report
+import ./terrain { Order }
+import ./treaty { Estate }
+
+const rules: Str = embed "rules.txt"
+
+pub type Session {
+  player: Estate,
+  foresight: Foresight,
+  game: Game,
+  past: List<Season> = [],
+  pub readonly has_quit: Bool = false,
+}
+
+// A season that has been played: the game as it began, and what was told of it.
+data Season { start: Game, story: List<Text> }
+
+pub fn Session.new(take game: Game, player: Estate, foresight: Foresight) -> Session {
+  Session { player, foresight, game }
+}
+
+pub fn Session.opening(self) -> List<Text> {
+  role =
+    "You are {@player.title}. Hold more fields than {@player.rival().title} when the treaty ends."
+  [role, ""] + @valley() + map.key(@player) + [""] + @prospects()
+}
+
+pub fn Session.respond(edit self, line: Str) -> List<Text> {
+  if line.is_blank() { return [] }
+  given = command.parse(line) catch mistake { return [mistake.message] }
+  match given {
+    :give(order) => @give(order)
+    :map => @valley() + map.key(@player) + [""] + @prospects()
+    :rules => rules.lines().map(rule => copy rule)
+    :help => command.help.lines().map(entry => copy entry)
+    :quit => {
+      @has_quit = true
+      []
+    }
+  }
+}
+
+fn Session.give(edit self, order: Order?) -> List<Text> {
+  if @objection(order) is some(objection) { return [objection] }
+  story = @play_season(order)
+  [""] + @valley() + [""] + story + [""] + @prospects()
+}
+
+// Returns why the player can't give the order now, or none if they can.
+fn Session.objection(self, order: Order?) -> Text? {
+  if @game.is_over() { return "The game is over. Type quit to leave." }
+  given = try order
+  refusal = try @game.refusal(@player, given)
+  "{given.field} {refusal.reason}."
+}
+
+fn Session.play_season(edit self, order: Order?) -> List<Text> {
+  start = @game
+  reply = computer.choose(start, @player.rival(), @foresight)
+  orders = match @player {
+    :north => Orders { north: order, south: reply }
+    :south => Orders { north: reply, south: order }
+  }
+
+  shifts = @game.play_season(orders)
+  story = report.season(start, orders, shifts, @game)
+  @past.push(Season { start, story })
+  story
+}
+
+// The map as it stands, with the last flood's gains and losses.
+fn Session.valley(self) -> List<Text> {
+  earlier = @past.last()?.start.deeds else @game.deeds
+  threatened = computer.project(@game, @player, none, 1)
+    .flat_map(outcome => outcome.shifts.map(shift => shift.field))
+  map.draw(@game, Marks { viewer: @player, earlier, threatened })
+}
+
+// What the player needs to know before the next order, ending with the prompt.
+fn Session.prospects(self) -> List<Text> {
+  if @game.is_over() { return [report.verdict(@game), "Type quit to leave."] }
+  [
+    report.standing(@game),
+    report.coming_floods(@game),
+    "{report.season_title(@game)}. Your order, {@player.title}? (or help)",
+  ]
+}

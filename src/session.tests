@@ -1,0 +1,49 @@
+import ./samples { bare_terrain, game_on, straight }
+import ./survey
+
+fn on_straight_river(player: Estate = :south) -> Session {
+  Session.new(game_on(bare_terrain(straight)), player, 2)
+}
+
+test "an order ends the season, for either estate" {
+  (player, name) = each((Estate.north, "C5"), (Estate.south, "C6"))
+  var session = on_straight_river(player)
+  lines = session.respond("reinforce {name}")
+  expect lines.any(line => line.contains("{player.title} built a wall at {name}."))
+  expect lines.last() == "Season 2 of 16. Your order, {player.title}? (or help)"
+}
+
+test "a refused order or a mistake costs nothing" {
+  var session = on_straight_river()
+  expect session.respond("dig C5") == ["C5 isn't yours."]
+  expect session.respond("clear C6") == ["C6 has no trees to clear."]
+  expect session.respond("dig") == ["Name one field from A1 to R10, as in: dig F4"]
+  expect session.respond("swim") == ["That isn't a command. Type help for the list."]
+  expect session.respond(" ") == []
+  expect session == on_straight_river()
+}
+
+test "the computer's order is the same whatever the player orders" {
+  game = survey.new_game(each(0..3))
+  var replies = Set<Text>()
+  for order in game.allowed_orders(:south) {
+    var session = Session.new(game, :south, 2)
+    replies.add(session.play_season(order)[0].cut('.').0)
+  }
+
+  expect replies.size == 1
+}
+
+test "no order is taken after the last season" {
+  var session = on_straight_river()
+  for _ in 0..15 { _ = session.respond("wait") }
+  expect session.respond("wait").has("The treaty has run its term, and it's a draw.")
+  expect session.respond("wait") == ["The game is over. Type quit to leave."]
+}
+
+test "any line gets an answer" (lines: List<Text>) {
+  var session = on_straight_river()
+  for line in lines {
+    expect not session.respond(line).is_empty() or line.is_blank() or session.has_quit
+  }
+}
