@@ -4,6 +4,10 @@ import ./terrain { Order, Work }
 
 pub type Command =
   | give(Order?)  // This ends the season. With no order, the estate waits.
+  | forecast(Order?)
+  | hint
+  | banks
+  | look(Field)
   | map
   | rules
   | help
@@ -16,13 +20,18 @@ pub table Mistake | message: Str {
 
 pub const help = """
   Each of these ends the season:
-    reinforce F4    build a wall on your riverbank, for 2 timber (or r F4)
-    clear F4        fell your trees, and get 3 timber (or c F4)
-    dig F4          dig a ditch in your field, for 1 timber (or d F4)
-    wait            do nothing (or w)
+    reinforce F4      build a wall on your riverbank, for 2 timber (or r F4)
+    clear F4          fell your trees, and get 3 timber (or c F4)
+    dig F4            dig a ditch in your field, for 1 timber (or d F4)
+    wait              do nothing (or w)
   These take no time:
-    map             show the valley
-    rules           explain the treaty and the river
+    forecast          project the next four floods (or f)
+    forecast dig F4   the same, supposing that you gave this order
+    hint              ask what the computer would do in your place
+    banks             list the fields that the next flood will wear (or b)
+    look F4           describe a field (or l F4)
+    map               show the valley
+    rules             explain the treaty and the river
     help, quit
   """
 
@@ -30,12 +39,22 @@ pub fn parse(line: Str) -> Command {
   lowered = line.lower_ascii()
   words = lowered.words().list()
   match words {
+    ["forecast" | "f"] => :forecast(none)
+    ["forecast" | "f", ..] => :forecast(parse_order(words[1..]))
+    ["hint"] => :hint
+    ["banks" | "b"] => :banks
+    ["look" | "l", ..] => :look(parse_field(words[1..]))
     ["map" | "m"] => :map
     ["rules"] => :rules
     ["help" | "h" | "?"] => :help
     ["quit" | "q"] => :quit
     else => :give(parse_order(words))
   }
+}
+
+// Returns the words that give this order.
+pub fn order_text(order: Order?) -> Text {
+  if order is some(given) { "{given.work.name} {given.field}" } else { "wait" }
 }
 
 fn parse_order(words: [Str]) -> Order? {

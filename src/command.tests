@@ -12,3 +12,8 @@ test "a work needs one field in the valley" {
 test "other lines aren't commands" {
   expect parse(each("", "flood", "wait F4", "quit now", "F4")) fails :unknown
 }
+
+test "any order can be given or forecast by its text" (order: Order?) {
+  expect parse(order_text(order)) == :give(order)
+  expect parse("forecast {order_text(order)}") == :forecast(order)
+}

@@ -1,7 +1,8 @@
 // Puts the state of a game, and what happened in a season, into words.
+import unicode
 import ./game { Game, Orders, season_count }
 import ./grid { Field, all_fields }
-import ./terrain { Order, Shift }
+import ./terrain { Ground, Order, Shift }
 import ./treaty { Deeds, Estate }
 
 const floods_shown = 6
@@ -29,6 +30,52 @@ pub fn verdict(game: Game) -> Text {
   winner: Estate = if game.lead(:north) > 0 { :north } else { :south }
   score = "{game.deeds.held_by(winner)} fields to {game.deeds.held_by(winner.rival())}"
   "The treaty has run its term. {winner.title} wins by {score}."
+}
+
+pub fn field_details(game: Game, field: Field) -> Text {
+  owner = "{field} is {game.deeds.owner(field).title}'s"
+  if field.is_rim() { return "{owner}: rock, which never wears." }
+  ground = game.terrain.ground(field)
+  place = if game.is_stranded(field) { ", stranded across the water" } else { "" }
+  "{owner}{place}: {ground_name(ground)}, with a strength of {ground.strength}."
+}
+
+fn ground_name(ground: Ground) -> Text {
+  trees = if ground.is_wooded { "wooded " } else { "" }
+  earthwork = if ground.earthwork is some(built) { " and a {built.name}" } else { "" }
+  "{trees}{ground.soil.name}{earthwork}"
+}
+
+// Lists the fields that the next flood would wear, from source to mouth.
+pub fn banks(game: Game) -> List<Text> {
+  next = game.almanac[game.seasons_played]
+  var wear_by_field = Map<Field, Int>()
+  for strike in game.terrain.strikes(next) {
+    wear_by_field.get_or_insert(strike.field, 0) += strike.wear
+  }
+
+  if wear_by_field.is_empty() { return ["The coming {next.name} flood won't wear any bank."] }
+  shifts = game.terrain.flooded(next).shifts
+  var rows: List<List<Text>> = [["Field", "Owner", "Ground", "Strength", "Wear"]]
+  for field, wear in wear_by_field {
+    ground = game.terrain.ground(field)
+    var row: List<Text> = [
+      "{field}",
+      game.deeds.owner(field).title,
+      ground_name(ground),
+      "{ground.strength}",
+      "{wear}",
+    ]
+
+    if shifts.first_where(shift => shift.field == field) is some(shift) {
+      row.push(shift.movement.name)
+    }
+
+    rows.push(row)
+  }
+
+  listing = unicode.format_table(rows, [:left, :left, :left, :right, :right])
+  ["The coming {next.name} flood, if nobody acts:"] + listing.lines().map(line => "  {line}")
 }
 
 // Tells the whole of one season.

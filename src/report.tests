@@ -1,4 +1,4 @@
-import ./samples { bare_terrain, game_on, order_to, oxbow, straight }
+import ./samples { bare_terrain, field_named, game_on, order_to, oxbow, straight }
 
 fn tell(edit game: Game, orders: Orders) -> List<Text> {
   before = game
@@ -44,4 +44,26 @@ test "the estate with more fields wins" {
   _ = game.play_season(Orders { south: order_to(:dig, "C6") })
   _ = game.play_season(Orders { south: order_to(:dig, "H6") })
   expect verdict(game) == "The treaty has run its term. North wins by 91 fields to 89."
+}
+
+test "a field's details" {
+  var terrain = bare_terrain(oxbow, :clay)
+  terrain.grounds[field_named("M5").index()].is_wooded = true
+  var game = game_on(terrain)
+  _ = game.play_season(Orders { north: order_to(:reinforce, "M5"), south: order_to(:dig, "G5") })
+  expect ["A1", "M5", "G5"].map(name => field_details(game, field_named(name))) == [
+    "A1 is North's: rock, which never wears.",
+    "M5 is North's: wooded clay and a wall, with a strength of 60.",
+    "G5 is South's, stranded across the water: silt, with a strength of 14.",
+  ]
+}
+
+test "the banks that the next flood will wear" {
+  terrain = bare_terrain(straight)
+  expect banks(game_on(terrain)) == ["The coming low flood won't wear any bank."]
+  expect banks(game_on(terrain.worked(order_to(:dig, "G6")), :high)) == [
+    "The coming high flood, if nobody acts:",
+    "  Field  Owner  Ground            Strength  Wear",
+    "  G6     South  loam and a ditch         1    12  creep",
+  ]
 }

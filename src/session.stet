@@ -9,6 +9,11 @@ import ./treaty { Estate }
 
 const rules: Str = embed "rules.txt"
 
+const game_over = "The game is over. Type quit to leave."
+
+// How many floods the player's forecasts and hints look ahead.
+const player_foresight = 4
+
 pub type Session {
   player: Estate,
   foresight: Foresight,
@@ -35,6 +40,10 @@ pub fn Session.respond(edit self, line: Str) -> List<Text> {
   given = command.parse(line) catch mistake { return [mistake.message] }
   match given {
     :give(order) => @give(order)
+    :forecast(order) => @forecast(order)
+    :hint => if @game.is_over() { [game_over] } else { [@hint()] }
+    :banks => if @game.is_over() { [game_over] } else { report.banks(@game) }
+    :look(field) => [report.field_details(@game, field)]
     :map => @valley() + map.key(@player) + [""] + @prospects()
     :rules => rules.lines().map(rule => copy rule)
     :help => command.help.lines().map(entry => copy entry)
@@ -53,7 +62,7 @@ fn Session.give(edit self, order: Order?) -> List<Text> {
 
 // Returns why the player can't give the order now, or none if they can.
 fn Session.objection(self, order: Order?) -> Text? {
-  if @game.is_over() { return "The game is over. Type quit to leave." }
+  if @game.is_over() { return game_over }
   given = try order
   refusal = try @game.refusal(@player, given)
   "{given.field} {refusal.reason}."
@@ -71,6 +80,26 @@ fn Session.play_season(edit self, order: Order?) -> List<Text> {
   story = report.season(start, orders, shifts, @game)
   @past.push(Season { start, story })
   story
+}
+
+fn Session.forecast(self, order: Order?) -> List<Text> {
+  if @objection(order) is some(objection) { return [objection] }
+  var future = @game, story = List<Text>()
+  for outcome in computer.project(@game, @player, order, player_foresight) {
+    story.append(report.flood(future, outcome.shifts, outcome.game))
+    future = outcome.game
+  }
+
+  held = future.deeds.held_by(@player)
+  ["FORECAST, if you {command.order_text(order)} now and then nobody acts:"]
+    + map.draw(future, Marks { viewer: @player, earlier: @game.deeds })
+    + story
+    + ["You would hold {held} fields, and you hold {@game.deeds.held_by(@player)} now."]
+}
+
+fn Session.hint(self) -> Text {
+  order = computer.choose(@game, @player, player_foresight)
+  "In your place, the computer would {command.order_text(order)}."
 }
 
 // The map as it stands, with the last flood's gains and losses.

@@ -1,4 +1,5 @@
-import ./samples { bare_terrain, game_on, straight }
+import ./map { mark_on }
+import ./samples { bare_terrain, field_named, game_on, straight }
 import ./survey
 
 fn on_straight_river(player: Estate = :south) -> Session {
@@ -46,4 +47,26 @@ test "any line gets an answer" (lines: List<Text>) {
   for line in lines {
     expect not session.respond(line).is_empty() or line.is_blank() or session.has_quit
   }
+}
+
+test "a forecast shows what an order would do, and changes nothing" {
+  var session = on_straight_river()
+  lines = session.respond("forecast dig C6")
+  expect lines[0] == "FORECAST, if you dig C6 now and then nobody acts:"
+  expect mark_on(lines[1..], field_named("C6")) == '-'
+  expect lines.has("  North gains C6.") and lines.has("The low flood of season 4: the banks hold.")
+  expect lines.last() == "You would hold 89 fields, and you hold 90 now."
+  expect session.respond("forecast dig C5") == ["C5 isn't yours."]
+  expect session == on_straight_river()
+}
+
+test "every hint can be followed, and there's no advice after the end" {
+  var session = Session.new(survey.new_game(5), each(Estate.all), 1)
+  for season in 1..=16 {
+    hint = session.respond("hint")[0]
+    _ = session.respond(hint.trim_prefix("In your place, the computer would ").trim_suffix("."))
+    expect session.game.seasons_played == season
+  }
+
+  for line in ["hint", "banks", "forecast"] { expect session.respond(line) == [game_over] }
 }
