@@ -9,6 +9,9 @@ pub type Command =
   | banks
   | look(Field)
   | map
+  | past_map(Int)
+  | changes
+  | history
   | rules
   | help
   | quit
@@ -16,6 +19,7 @@ pub type Command =
 pub table Mistake | message: Str {
   unknown         | "That isn't a command. Type help for the list."
   no_field        | "Name one field from A1 to R10, as in: dig F4"
+  no_season       | "Give a season by its number, as in: map 3"
 }
 
 pub const help = """
@@ -31,6 +35,9 @@ pub const help = """
     banks             list the fields that the next flood will wear (or b)
     look F4           describe a field (or l F4)
     map               show the valley
+    map 3             show it after season 3, with that flood's gains and losses
+    changes           map the gains and losses since the treaty was signed
+    history           retell every season
     rules             explain the treaty and the river
     help, quit
   """
@@ -45,6 +52,9 @@ pub fn parse(line: Str) -> Command {
     ["banks" | "b"] => :banks
     ["look" | "l", ..] => :look(parse_field(words[1..]))
     ["map" | "m"] => :map
+    ["map" | "m", number] => :past_map(number.to_int() else fail Mistake.no_season)
+    ["changes"] => :changes
+    ["history"] => :history
     ["rules"] => :rules
     ["help" | "h" | "?"] => :help
     ["quit" | "q"] => :quit

@@ -9,6 +9,10 @@ test "a work needs one field in the valley" {
   expect parse(each("dig", "dig Z4", "dig F4 F5", "clear 4", "r F11")) fails :no_field
 }
 
+test "a season is a number" {
+  expect parse(each("map F4", "m 99999999999999999999")) fails :no_season
+}
+
 test "other lines aren't commands" {
   expect parse(each("", "flood", "wait F4", "quit now", "F4")) fails :unknown
 }

@@ -9,7 +9,7 @@ import ./treaty { Estate }
 
 const rules: Str = embed "rules.txt"
 
-const game_over = "The game is over. Type quit to leave."
+const game_over = "The game is over. Type changes, history, map 3 or quit."
 
 // How many floods the player's forecasts and hints look ahead.
 const player_foresight = 4
@@ -45,6 +45,13 @@ pub fn Session.respond(edit self, line: Str) -> List<Text> {
     :banks => if @game.is_over() { [game_over] } else { report.banks(@game) }
     :look(field) => [report.field_details(@game, field)]
     :map => @valley() + map.key(@player) + [""] + @prospects()
+    :past_map(number) => @past_map(number)
+    :changes => @changes()
+    :history => if @past.is_empty() {
+      ["Nothing has happened yet."]
+    } else {
+      @past.flat_map(season => season.story)
+    }
     :rules => rules.lines().map(rule => copy rule)
     :help => command.help.lines().map(entry => copy entry)
     :quit => {
@@ -102,6 +109,33 @@ fn Session.hint(self) -> Text {
   "In your place, the computer would {command.order_text(order)}."
 }
 
+// Season 0 is the signing of the treaty.
+fn Session.game_after(self, number: Size) -> read Game {
+  if number == @past.size { @game } else { @past[number].start }
+}
+
+fn Session.past_map(self, number: Int) -> List<Text> {
+  if not (0 <= number <= @past.size) { return ["There are maps for seasons 0 to {@past.size}."] }
+  if number == 0 {
+    start = @game_after(0)
+    return ["When the treaty was signed:"]
+      + map.draw(start, Marks { viewer: @player, earlier: start.deeds })
+  }
+
+  season = @past[number - 1]
+  ["After season {number}:"]
+    + map.draw(@game_after(number), Marks { viewer: @player, earlier: season.start.deeds })
+    + season.story
+}
+
+fn Session.changes(self) -> List<Text> {
+  earlier = @game_after(0).deeds
+  ["Since the treaty was signed:"]
+    + map.draw(@game, Marks { viewer: @player, earlier })
+    + report.gains(earlier, @game.deeds)
+    + [report.standing(@game)]
+}
+
 // The map as it stands, with the last flood's gains and losses.
 fn Session.valley(self) -> List<Text> {
   earlier = @past.last()?.start.deeds else @game.deeds
@@ -112,7 +146,7 @@ fn Session.valley(self) -> List<Text> {
 
 // What the player needs to know before the next order, ending with the prompt.
 fn Session.prospects(self) -> List<Text> {
-  if @game.is_over() { return [report.verdict(@game), "Type quit to leave."] }
+  if @game.is_over() { return [report.verdict(@game), game_over] }
   [
     report.standing(@game),
     report.coming_floods(@game),

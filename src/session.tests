@@ -1,3 +1,4 @@
+import ./grid { all_fields }
 import ./map { mark_on }
 import ./samples { bare_terrain, field_named, game_on, straight }
 import ./survey
@@ -39,7 +40,7 @@ test "no order is taken after the last season" {
   var session = on_straight_river()
   for _ in 0..15 { _ = session.respond("wait") }
   expect session.respond("wait").has("The treaty has run its term, and it's a draw.")
-  expect session.respond("wait") == ["The game is over. Type quit to leave."]
+  expect session.respond("wait") == ["The game is over. Type changes, history, map 3 or quit."]
 }
 
 test "any line gets an answer" (lines: List<Text>) {
@@ -69,4 +70,39 @@ test "every hint can be followed, and there's no advice after the end" {
   }
 
   for line in ["hint", "banks", "forecast"] { expect session.respond(line) == [game_over] }
+}
+
+// Checks the printed map that begins on the second line.
+fn expect_marks(lines: [Text], player: Estate, before: Game, after: Game) {
+  for field in all_fields {
+    was_held = before.deeds.owner(field) == player
+    is_held = after.deeds.owner(field) == player
+    expect (mark_on(lines[1..], field) == '+') == (is_held and not was_held)
+    expect (mark_on(lines[1..], field) == '-') == (was_held and not is_held)
+  }
+}
+
+test "every gain and loss is on that season's map, both then and later" {
+  player = each(Estate.all)
+  var session = Session.new(survey.new_game(each(0..3)), player, 2)
+  var games: List<Game> = [session.game]
+  for season in 1..=16 {
+    lines = session.respond("wait")
+    games.push(session.game)
+    expect_marks(lines, player, games[season - 1], games[season])
+    expect_marks(session.respond("changes"), player, games[0], games[season])
+  }
+
+  for season in 0..=16 {
+    expect_marks(session.respond("map {season}"), player, games[max(season - 1, 0)], games[season])
+  }
+}
+
+test "the history has the seasons that were played, and no others" {
+  var session = on_straight_river()
+  expect session.respond("history") == ["Nothing has happened yet."]
+  _ = session.respond("reinforce C6")
+  expect session.respond("history")
+    == ["North waited. South built a wall at C6.", "The low flood of season 1: the banks hold."]
+  expect session.respond(each("map -1", "map 2")) == ["There are maps for seasons 0 to 1."]
 }
