@@ -11,6 +11,7 @@ data Options {
   seed: Int?,                // play this valley, and not a new one
   estate: Estate = :south,   // the estate that you own
   foresight: Foresight = 4,  // how many floods the computer looks ahead
+  watch: Bool,               // let the computer play both estates
 }
 
 Options is cli.Cli { estate as "--estate" }
@@ -35,8 +36,11 @@ fn main() -> u8 {
   options = cli.read<Options>("river") catch e { return cli.report(e) }
   seed = options.seed else Random.below(fresh_seed_count)
   Console.print("THE RIVER IS THE BORDER (valley {seed})")
-  play(Session.new(survey.new_game(seed), options.estate, options.foresight)) catch e {
-    return io.report(1, "river: {e}")
+  var session = Session.new(survey.new_game(seed), options.estate, options.foresight)
+  if options.watch {
+    print(session.watch())
+  } else {
+    play(session) catch e { return io.report(1, "river: {e}") }
   }
 
   0

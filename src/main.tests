@@ -28,3 +28,17 @@ test "a wrong option is refused" with scenarios {
     expect result.exit_code == 2 and result.stdout == ""
   })
 }
+
+test "a watched game needs no input, and is the same game from either bank" with scenarios {
+  with_tool(() => {
+    endings = ["north", "south"].map(estate => {
+      result = run_command("--seed 7 --foresight 2 --watch --estate {estate}")
+      expect result.exit_code == 0
+      expect result.stdout.count("flood of season") == 16
+      result.stdout.lines().last_items(4).join("\n")
+    })
+
+    expect endings[0].contains("The treaty has run its term")
+    expect endings[0] == endings[1]
+  })
+}

@@ -61,6 +61,17 @@ pub fn Session.respond(edit self, line: Str) -> List<Text> {
   }
 }
 
+// Has the computer play both estates to the end, and returns all that there is to see.
+pub fn Session.watch(edit self) -> List<Text> {
+  var lines = @valley() + map.key(@player)
+  while not @game.is_over() {
+    story = @play_season(computer.choose(@game, @player, @foresight))
+    lines.append([""] + @valley() + [""] + story + [report.standing(@game)])
+  }
+
+  lines + [""] + @changes() + [report.verdict(@game)]
+}
+
 fn Session.give(edit self, order: Order?) -> List<Text> {
   if @objection(order) is some(objection) { return [objection] }
   story = @play_season(order)

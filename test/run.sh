@@ -13,6 +13,8 @@ wait $!
 # The longest game that the options allow: the computer looks ahead to the end in every season.
 yes wait | head -n 16 | "$PROGRAM" --seed 7 --foresight 16 > out
 grep -q 'North wins by' out
+"$PROGRAM" --seed 7 --foresight 16 --watch > out
+grep -q 'The treaty has run its term' out
 
 # A line that's huge, or isn't text, is only a mistake.
 { head -c 5000000 /dev/zero | tr '\0' x; printf '\n\377\376\nwait\n'; } | "$PROGRAM" > out
