@@ -30,15 +30,17 @@ pub fn project(game: Game, estate: Estate, order: Order?, foresight: Foresight) 
   outcomes
 }
 
-// Scores an order for the estate. Once the end of the game is in view, only the result counts.
+// Scores an order for the estate. Once the end of the game is in view, passing leads don't count.
 fn outlook(game: Game, estate: Estate, order: Order?, foresight: Foresight) -> Int {
   outcomes = project(game, estate, order, foresight)
   last = outcomes.last() else panic("there's a season left to play")
   lasting = lasting_lead_points * last.game.lead(estate)
-  if last.game.is_over() { return lasting }
+  can_spend_later = game.seasons_left() > 1
+  reserve = if can_spend_later { min(last.game.timber(estate), enough_timber) } else { 0 }
+  if last.game.is_over() { return lasting + timber_points * reserve }
 
   passing = passing_lead_points * outcomes.sum(outcome => outcome.game.lead(estate))
-  lasting + passing + timber_points * min(last.game.timber(estate), enough_timber)
+  lasting + passing + timber_points * reserve
 }
 
 // Tries every allowed order, and returns the one with the best outlook, or none to wait.

@@ -44,6 +44,19 @@ test "it saves a field from a flood that's three seasons off, if it looks that f
   expect choose(game, :north, 3) == order_to(:reinforce, "H3")
 }
 
+test "it gathers timber until the last season, when it's too late to use any" {
+  var terrain = bare_terrain(straight)
+  terrain.grounds[field_named("D8").index()].is_wooded = true
+  var game = game_on(terrain)
+  _ = game.play_season(Orders { south: order_to(:reinforce, "C6") })
+  while game.seasons_left() > 1 {
+    expect choose(game, :south, 4) == order_to(:clear, "D8")
+    _ = game.play_season(Orders {})
+  }
+
+  expect choose(game, :south, 4) is none
+}
+
 test "it beats an idle rival from either bank" {
   seed = each(0..4)
   expect final_north_lead(seed, north: 4, south: none) > 0
