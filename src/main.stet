@@ -1,7 +1,9 @@
 // Reads the options, and then passes lines between the terminal and a session.
 import cli
 import io
+import terminal
 import ./computer { Foresight }
+import ./map { Style }
 import ./session { Session }
 import ./survey
 import ./treaty { Estate }
@@ -18,6 +20,10 @@ Options is cli.Cli { estate as "--estate" }
 
 // Seeds are kept short, so that they're easy to type again.
 const fresh_seed_count = 100_000
+
+fn map_style() -> Style {
+  if terminal.palette(:output) is :plain | :no_color { :plain } else { :colored }
+}
 
 fn print(lines: [Text]) {
   for line in lines { Console.print(line) }
@@ -36,7 +42,7 @@ fn main() -> u8 {
   options = cli.read<Options>("river") catch e { return cli.report(e) }
   seed = options.seed else Random.below(fresh_seed_count)
   Console.print("THE RIVER IS THE BORDER (valley {seed})")
-  var session = Session.new(survey.new_game(seed), options.estate, options.foresight)
+  var session = Session.new(survey.new_game(seed), options.estate, options.foresight, map_style())
   if options.watch {
     print(session.watch())
   } else {

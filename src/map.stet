@@ -6,6 +6,8 @@ import ./river { Heading, Stretch }
 import ./terrain { Ground, Soil }
 import ./treaty { Deeds, Estate }
 
+pub type Style = plain | colored
+
 // Gains and losses are the viewer's, and are counted from the `earlier` deeds. A field that's
 // `threatened` is about to give way.
 pub data Marks { viewer: Estate, earlier: Deeds, threatened: List<Field> = [] }
@@ -30,7 +32,20 @@ table river_symbol(north: Bool, east: Bool, south: Bool, west: Bool) -> Str {
   _    | _    | _    | _    => "═"
 }
 
-pub fn draw(game: Game, marks: Marks) -> List<Text> {
+// The terminal's code for each symbol's color. Color is only an aid, so a plain map says as much.
+table color_code(symbol: Char) -> Str? {
+  '═' or '║' or '╔' or '╗' or '╚' or '╝' => "1;36"
+  '╌' or '╎' or '·'                      => "35"
+  '♣'                                    => "32"
+  '+'                                    => "1;7;32"
+  '-'                                    => "1;7;31"
+  '!'                                    => "1;33"
+  '#' or 'u'                             => "1"
+  '░' or '^'                             => "2"
+  _                                      => none
+}
+
+pub fn draw(game: Game, marks: Marks, style: Style = :plain) -> List<Text> {
   var letters = "  "
   for column in 0..width { letters.add("   {column_letter(column)}") }
 
@@ -40,7 +55,7 @@ pub fn draw(game: Game, marks: Marks) -> List<Text> {
     lines.push(paint("{y + 1}", field_tiles(game, y, marks)))
   }
 
-  lines
+  if style == :colored { lines.map(line => colored(line)) } else { lines }
 }
 
 pub fn key(viewer: Estate) -> List<Text> {
@@ -49,6 +64,19 @@ pub fn key(viewer: Estate) -> List<Text> {
     "Soil, soft to hard: , silt  . sand  : loam  = clay",
     "+ gained by {viewer.title}  - lost by {viewer.title}  ! about to give way",
   ]
+}
+
+fn colored(line: Str) -> Text {
+  var output = ""
+  for symbol in line.chars {
+    if color_code(symbol) is some(code) {
+      output.add("\u{1b}[{code}m{symbol}\u{1b}[0m")
+    } else {
+      output.push_char(symbol)
+    }
+  }
+
+  output
 }
 
 fn paint(label: Str, tiles: [Tile]) -> Text {

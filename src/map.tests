@@ -63,3 +63,17 @@ test "the map marks each gain and loss, for either estate, and nothing else" {
     }
   }
 }
+
+test "color adds only color" {
+  game = survey.new_game(1)
+  marks = Marks { viewer: :south, earlier: survey.new_game(2).deeds }
+  picture = draw(game, marks, :colored).join("\n")
+  expect picture.contains("\u{1b}[1;7;32m+\u{1b}[0m")
+
+  var uncolored = ""
+  for at, piece in picture.split('\u{1b}').list() {
+    uncolored.add(if at == 0 { piece } else { piece.cut('m').1 else panic("a code ends with m") })
+  }
+
+  expect uncolored == draw(game, marks).join("\n")
+}

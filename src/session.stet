@@ -2,10 +2,11 @@
 import ./command { Command }
 import ./computer { Foresight }
 import ./game { Game, Orders }
-import ./map { Marks }
+import ./grid { Field }
+import ./map { Marks, Style }
 import ./report
 import ./terrain { Order }
-import ./treaty { Estate }
+import ./treaty { Deeds, Estate }
 
 const rules: Str = embed "rules.txt"
 
@@ -17,6 +18,7 @@ const player_foresight = 4
 pub type Session {
   player: Estate,
   foresight: Foresight,
+  style: Style,
   game: Game,
   past: List<Season> = [],
   pub readonly has_quit: Bool = false,
@@ -25,8 +27,13 @@ pub type Session {
 // A season that has been played: the game as it began, and what was told of it.
 data Season { start: Game, story: List<Text> }
 
-pub fn Session.new(take game: Game, player: Estate, foresight: Foresight) -> Session {
-  Session { player, foresight, game }
+pub fn Session.new(
+  take game: Game,
+  player: Estate,
+  foresight: Foresight,
+  style: Style = :plain,
+) -> Session {
+  Session { player, foresight, style, game }
 }
 
 pub fn Session.opening(self) -> List<Text> {
@@ -110,7 +117,7 @@ fn Session.forecast(self, order: Order?) -> List<Text> {
 
   held = future.deeds.held_by(@player)
   ["FORECAST, if you {command.order_text(order)} now and then nobody acts:"]
-    + map.draw(future, Marks { viewer: @player, earlier: @game.deeds })
+    + @draw(future, @game.deeds)
     + story
     + ["You would hold {held} fields, and you hold {@game.deeds.held_by(@player)} now."]
 }
@@ -129,22 +136,23 @@ fn Session.past_map(self, number: Int) -> List<Text> {
   if not (0 <= number <= @past.size) { return ["There are maps for seasons 0 to {@past.size}."] }
   if number == 0 {
     start = @game_after(0)
-    return ["When the treaty was signed:"]
-      + map.draw(start, Marks { viewer: @player, earlier: start.deeds })
+    return ["When the treaty was signed:"] + @draw(start, start.deeds)
   }
 
   season = @past[number - 1]
-  ["After season {number}:"]
-    + map.draw(@game_after(number), Marks { viewer: @player, earlier: season.start.deeds })
-    + season.story
+  ["After season {number}:"] + @draw(@game_after(number), season.start.deeds) + season.story
 }
 
 fn Session.changes(self) -> List<Text> {
   earlier = @game_after(0).deeds
   ["Since the treaty was signed:"]
-    + map.draw(@game, Marks { viewer: @player, earlier })
+    + @draw(@game, earlier)
     + report.gains(earlier, @game.deeds)
     + [report.standing(@game)]
+}
+
+fn Session.draw(self, game: Game, earlier: Deeds, threatened: [Field] = []) -> List<Text> {
+  map.draw(game, Marks { viewer: @player, earlier, threatened }, @style)
 }
 
 // The map as it stands, with the last flood's gains and losses.
@@ -152,7 +160,7 @@ fn Session.valley(self) -> List<Text> {
   earlier = @past.last()?.start.deeds else @game.deeds
   threatened = computer.project(@game, @player, none, 1)
     .flat_map(outcome => outcome.shifts.map(shift => shift.field))
-  map.draw(@game, Marks { viewer: @player, earlier, threatened })
+  @draw(@game, earlier, threatened)
 }
 
 // What the player needs to know before the next order, ending with the prompt.
