@@ -1,7 +1,9 @@
+import ./game { season_count, timber_from }
 import ./grid { all_fields }
 import ./map { mark_on }
 import ./samples { bare_terrain, field_named, game_on, straight }
 import ./survey
+import ./terrain { Soil, Work, ditch_strength, wall_strength }
 
 fn on_straight_river(player: Estate = :south) -> Session {
   Session.new(game_on(bare_terrain(straight)), player, 2)
@@ -105,4 +107,17 @@ test "the history has the seasons that were played, and no others" {
   expect session.respond("history")
     == ["North waited. South built a wall at C6.", "The low flood of season 1: the banks hold."]
   expect session.respond(each("map -1", "map 2")) == ["There are maps for seasons 0 to 1."]
+}
+
+test "the rules and the help give the numbers that the game uses" {
+  expect rules.contains("after {season_count} seasons")
+  expect rules.contains("Silt can take {Soil.silt.strength} wear")
+  for soil in Soil.all[1..] { expect rules.contains("{soil.name} {soil.strength}") }
+  expect rules.contains("A wall adds {wall_strength} ")
+  expect rules.contains("a strength of {ditch_strength},")
+  for work in Work.all {
+    entry = command.help.lines().first_where(line => line.trim().starts_with(work.name))
+      else panic("each work has an entry")
+    expect entry.contains(" {timber_from(work).abs()} timber")
+  }
 }

@@ -4,7 +4,7 @@ import ./game { Game, Orders }
 import ./grid { Field, all_fields, height }
 import ./river { Heading, River }
 import ./survey
-import ./terrain { Order, Terrain }
+import ./terrain { Ground, Order, Terrain }
 import ./treaty { Estate }
 
 // Works on the banks have the most effect, so this prefers them.
@@ -80,4 +80,19 @@ test "the river is the border until the first cutoff, and only creep moves the b
   }
 
   expect cutoff_count >= 20
+}
+
+// This doesn't rely on what the code calls a creep or a cutoff.
+test "land is lost only where the current wore it away" {
+  seed = each(0..40)
+  var game = survey.new_game(seed), rng = random.new(seed)
+  while not game.is_over() {
+    before = game
+    _ = game.play_season(random_orders(game, edit rng))
+    for field in all_fields {
+      if game.deeds.owner(field) == before.deeds.owner(field) { continue }
+      expect before.terrain.river.runs_beside(field)
+      expect game.terrain.ground(field) == Ground.new(:silt)
+    }
+  }
 }
