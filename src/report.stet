@@ -135,11 +135,11 @@ pub fn gains(before: Deeds, after: Deeds) -> List<Text> {
 fn strandings(before: Game, after: Game) -> List<Text> {
   var lines = List<Text>()
   for estate in Estate.all {
-    kept = all_fields.filter(
-      field => before.deeds.owner(field) == estate and after.deeds.owner(field) == estate
-    )
-    cut_off = kept.filter(field => after.is_stranded(field) and not before.is_stranded(field))
-    rejoined = kept.filter(field => before.is_stranded(field) and not after.is_stranded(field))
+    held = all_fields.filter(field => after.deeds.owner(field) == estate)
+    were_stranded =
+      held.filter(field => before.deeds.owner(field) == estate and before.is_stranded(field))
+    cut_off = held.filter(field => after.is_stranded(field) and not were_stranded.has(field))
+    rejoined = were_stranded.filter(field => not after.is_stranded(field))
     if not cut_off.is_empty() {
       lines.push("{estate.title} keeps {list_fields(cut_off)}, stranded across the water.")
     }

@@ -29,6 +29,16 @@ test "a season with a gain and a cutoff, and one with creep behind the old borde
   ]
 }
 
+test "a field that was gained and then cut off is reported as stranded" {
+  before = game_on(bare_terrain(oxbow, :clay))
+  var after = copy before
+  _ = after.play_season(Orders { north: order_to(:dig, "G2") })
+  _ = after.play_season(Orders { south: order_to(:dig, "G5") })
+  expect gains(before.deeds, after.deeds) == ["South gains G2."]
+  expect strandings(before, after)
+    == ["South keeps G2 F3 G3 H3 F4 G4 H4 G5, stranded across the water."]
+}
+
 test "the almanac shows the next few floods" {
   var game = game_on(bare_terrain(straight))
   expect coming_floods(game) == "Floods to come: low, low, low, low, low, low, ..."
