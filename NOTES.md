@@ -13,3 +13,22 @@
 4. My works affect erosion by the same rules as my rival's.
 5. The computer gives only orders that I could give in its place, and never sees mine first.
 6. The maps show every field that I gain or lose, and mark no other as gained or lost.
+
+## Other rules
+src/rules.txt has the rules that the player is told. These are the rest.
+- Each estate starts with 90 fields and 4 timber. Equal counts at the end are a draw.
+- The outermost fields are rock. They count, but never wear and can't be worked.
+- A wall needs a riverbank. Clearing and digging don't. A field takes one wall or ditch, which lasts
+  until the field gives way.
+- A field that gives way, even as a neck, becomes bare silt. Wear never heals, and trees don't regrow.
+- Worn fields give way from source to mouth, each at most once in a flood. One that's spared because
+  the water has already moved keeps a strength of 0, and goes when it's next struck.
+- If several stretches strike a field, the one furthest upstream that still flows decides which
+  field faced it.
+- The size of every flood is fixed by the seed. The prompt shows the next six.
+- The computer's projections, and the player's forecasts and hints, suppose that nobody else acts.
+  The player's always look four floods ahead.
+- A new valley is the one of 20 drawn that would end most evenly with no works.
+- A refused order or a mistyped line costs no season. The end of the input quits, and nothing is saved.
+- With `--watch`, + and - are from the side of `--estate`.
+- Maps are colored only on a terminal, and not if NO_COLOR is set.
