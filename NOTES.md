@@ -11,7 +11,8 @@
 2. Every field has exactly one owner.
 3. A cutoff never changes who owns a field. Only creep does, one field at a time.
 4. My works affect erosion by the same rules as my rival's.
-5. The computer gives only orders that I could give in its place, and never sees mine first.
+5. The computer gives only orders that I could give in its place, and never sees mine first. It
+   plays the two banks alike.
 6. The maps show every field that I gain or lose, and mark no other as gained or lost.
 
 ## Other rules
@@ -28,6 +29,8 @@ src/rules.txt has the rules that the player is told. These are the rest.
 - The size of every flood is fixed by the seed. The prompt shows the next six.
 - The computer's projections, and the player's forecasts and hints, suppose that nobody else acts.
   The player's always look four floods ahead.
+- The computer waits unless an order looks better. Of equally good orders, it takes the one nearest
+  its own rim, and then the one furthest west.
 - A new valley is the one of 20 drawn that would end most evenly with no works.
 - A refused order or a mistyped line costs no season. The end of the input quits, and nothing is saved.
 - With `--watch`, + and - are from the side of `--estate`.

@@ -43,7 +43,8 @@ fn outlook(game: Game, estate: Estate, order: Order?, foresight: Foresight) -> I
   lasting + passing + timber_points * reserve
 }
 
-// Tries every allowed order, and returns the one with the best outlook, or none to wait.
+// Tries every allowed order, and returns the one with the best outlook, or none to wait. Of equals,
+// it takes the first.
 pub fn choose(game: Game, estate: Estate, foresight: Foresight) -> Order? {
   require not game.is_over()
 

@@ -44,6 +44,22 @@ test "it saves a field from a flood that's three seasons off, if it looks that f
   expect choose(game, :north, 3) == order_to(:reinforce, "H3")
 }
 
+test "of equally good orders, it takes the one nearest its own rim, and then furthest west" {
+  var terrain = bare_terrain(straight)
+  for name in ["B3", "F2", "H2", "B8", "F9", "H9"] {
+    terrain.grounds[field_named(name).index()].is_wooded = true
+  }
+
+  var game = game_on(terrain)
+  _ = game.play_season(Orders {
+    north: order_to(:reinforce, "C5"),
+    south: order_to(:reinforce, "C6"),
+  })
+
+  expect choose(game, :north, 4) == order_to(:clear, "F2")
+  expect choose(game, :south, 4) == order_to(:clear, "F9")
+}
+
 test "it gathers timber until the last season, when it's too late to use any" {
   var terrain = bare_terrain(straight)
   terrain.grounds[field_named("D8").index()].is_wooded = true

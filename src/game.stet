@@ -37,8 +37,11 @@ pub table timber_from(work: Work) -> Int {
   :dig       => -1
 }
 
-const all_orders: List<Order> =
+const orders_from_north: List<Order> =
   all_fields.flat_map(field => { Work.all.map(work => Order { work, field }) })
+
+const orders_from_south: List<Order> =
+  orders_from_north.map(order => Order { ..order, field: order.field.mirrored() })
 
 pub fn Orders.of(self, estate: Estate) -> Order? {
   if estate == :north { @north } else { @south }
@@ -91,10 +94,12 @@ pub fn Game.allows(self, estate: Estate, order: Order?) -> Bool {
   @refusal(estate, given) is none
 }
 
+// The list starts from the estate's own rim, so that the computer breaks ties alike on both banks.
 pub fn Game.allowed_orders(self, estate: Estate) -> List<Order> {
   claim every order in result { @refusal(estate, order) is none }
 
-  all_orders.filter(order => @refusal(estate, order) is none)
+  orders = if estate == :north { orders_from_north } else { orders_from_south }
+  orders.filter(order => @refusal(estate, order) is none)
 }
 
 // Carries out both estates' orders, and then the flood comes. Returns how the river shifted.

@@ -39,6 +39,9 @@ pub Field is Shown {
 
 pub fn Field.index(self) -> FieldIndex { @row * width + @column }
 
+// The field that would be in this one's place if north and south were swapped.
+pub fn Field.mirrored(self) -> Field { Field { ..self, row: height - 1 - @row } }
+
 // The outermost fields are rock, which keeps the river inside the valley.
 pub fn Field.is_rim(self) -> Bool {
   @column == 0 or @column == width - 1 or @row == 0 or @row == height - 1

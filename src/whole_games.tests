@@ -1,5 +1,7 @@
-// The rules in NOTES.md, tried on whole games in which both estates give random orders.
+// The rules in NOTES.md, tried on whole games, mostly ones in which both estates give random
+// orders.
 import random { Rng }
+import ./computer
 import ./game { Game, Orders }
 import ./grid { Field, all_fields, height }
 import ./river { Heading, River }
@@ -38,26 +40,47 @@ fn mirrored_terrain(terrain: Terrain) -> Terrain {
   Terrain { river: River.follow(headings) else panic("it's a whole river"), grounds }
 }
 
+fn mirrored_orders(orders: Orders) -> Orders {
+  Orders { north: mirrored_order(orders.south), south: mirrored_order(orders.north) }
+}
+
 test "with north and south swapped, the same game has the opposite result" {
   seed = each(0..40)
   var game = survey.new_game(seed), rng = random.new(seed)
   var mirror = Game.new(mirrored_terrain(game.terrain), game.almanac)
   while not game.is_over() {
-    expect Set.of(mirror.allowed_orders(:north))
-      == Set.of(game.allowed_orders(:south).filter_map(order => mirrored_order(order)))
+    expect mirror.allowed_orders(:north)
+      == game.allowed_orders(:south).filter_map(order => mirrored_order(order))
 
     orders = random_orders(game, edit rng)
     _ = game.play_season(orders)
-    _ = mirror.play_season(Orders {
-      north: mirrored_order(orders.south),
-      south: mirrored_order(orders.north),
-    })
+    _ = mirror.play_season(mirrored_orders(orders))
 
     expect mirror.terrain == mirrored_terrain(game.terrain)
     for estate in Estate.all { expect mirror.timber(estate) == game.timber(estate.rival()) }
     for field in all_fields {
       expect mirror.deeds.owner(mirrored_field(field)) == game.deeds.owner(field).rival()
     }
+  }
+}
+
+test "with north and south swapped, the computer gives the same orders" {
+  foresight = each(1, 2, 4)
+  var game = survey.new_game(each(0..4))
+  var mirror = Game.new(mirrored_terrain(game.terrain), game.almanac)
+  while not game.is_over() {
+    orders = Orders {
+      north: computer.choose(game, :north, foresight),
+      south: computer.choose(game, :south, foresight),
+    }
+
+    mirrored = mirrored_orders(orders)
+    for estate in Estate.all {
+      expect computer.choose(mirror, estate, foresight) == mirrored.of(estate)
+    }
+
+    _ = game.play_season(orders)
+    _ = mirror.play_season(mirrored)
   }
 }
 
