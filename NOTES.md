@@ -23,7 +23,8 @@ src/rules.txt has the rules that the player is told. These are the rest.
   until the field gives way.
 - A field that gives way, even as a neck, becomes bare silt. Wear never heals, and trees don't regrow.
 - Worn fields give way from source to mouth, each at most once in a flood. One that's spared because
-  the water has already moved keeps a strength of 0, and goes when it's next struck.
+  the water has already moved keeps a strength of 0, and goes when it's next struck. A ditch raises
+  that to 1, which any strike still wears through.
 - If several stretches strike a field, the one furthest upstream that still flows decides which
   field faced it.
 - The size of every flood is fixed by the seed. The prompt shows the next six.

@@ -56,6 +56,14 @@ const rebound_distances = [2, 3]
 pub fn Terrain.ground(self, field: Field) -> Ground { @grounds[field.index()] }
 
 fn Ground.worked(self, work: Work) -> Ground {
+  // Each work does what rules.txt says, and nothing more.
+  claim result.soil == @soil and result.is_wooded == (@is_wooded and work != :clear)
+  claim match work {
+    :reinforce => result.earthwork == :wall and result.strength == @strength + 20
+    :clear => result.earthwork == @earthwork and result.strength == @strength
+    :dig => result.earthwork == :ditch and result.strength == 1
+  }
+
   match work {
     :reinforce => Ground { ..self, earthwork: :wall, strength: @strength + wall_strength }
     :clear => Ground { ..self, is_wooded: false }
@@ -65,6 +73,16 @@ fn Ground.worked(self, work: Work) -> Ground {
 
 // Returns the terrain once the order, if there is one, has been carried out.
 pub fn Terrain.worked(self, order: Order?) -> Terrain {
+  // A work changes its own field, and nothing else.
+  claim result.river == @river
+  claim every field: Field {
+    if order is some(given) and given.field == field {
+      result.ground(field) == @ground(field).worked(given.work)
+    } else {
+      result.ground(field) == @ground(field)
+    }
+  }
+
   Order { work, field } = order else return self
   var terrain = self
   terrain.grounds[field.index()] = @ground(field).worked(work)

@@ -80,6 +80,17 @@ test "a wall adds strength, and throws the current at the other bank downstream"
   expect ["I3", "J3", "K4", "J4", "J5"].map(name => after.wear_on(name)) == [3, 1, 0, 3, 3]
 }
 
+test "a wall doesn't heal wear" {
+  worn = bare_terrain(bend).flooded(:high).terrain
+  expect worn.worked(order_to(:reinforce, "H3")).ground(field_named("H3")).strength == 26 - 6 + 20
+}
+
+test "a ditch leaves a strength of 1, even in a field that had none" {
+  var terrain = bare_terrain(straight)
+  terrain.named("F5").strength = each(0, 1, 26)
+  expect terrain.worked(order_to(:dig, "F5")).ground(field_named("F5")).strength == 1
+}
+
 test "a wall that the current doesn't strike throws nothing" {
   terrain = bare_terrain(bend)
   expect terrain.worked(order_to(:reinforce, "H4")).strikes(:high) == terrain.strikes(:high)
