@@ -42,6 +42,20 @@ test "a breached neck keeps its loop, which can no longer be worked" {
   expect game.refusal(:north, order_to(:dig, "G4")) == :not_owned
 }
 
+test "a field that faces both estates goes to the one that's further upstream" {
+  (name, gainer) = each(("F6", Estate.north), ("H6", Estate.south))
+  var game = game_on(bare_terrain(oxbow, :clay))
+  _ = game.play_season(Orders { south: order_to(:dig, "G5") })
+  _ = game.play_season(Orders { south: order_to(:dig, "G6") })
+
+  // The field now has North's land across the water to its north, and South's G6 to one side.
+  order = order_to(:dig, name)
+  strikes = game.terrain.worked(order).strikes(:low).filter(strike => strike.field == order.field)
+  expect strikes.map(strike => game.deeds.owner(strike.facing)) == [gainer, gainer.rival()]
+  _ = game.play_season(Orders { south: order })
+  expect game.deeds.owner(order.field) == gainer
+}
+
 test "both estates' orders are carried out in one season" {
   var game = game_on(bare_terrain(straight))
   _ = game.play_season(Orders { north: order_to(:dig, "D5"), south: order_to(:dig, "M6") })

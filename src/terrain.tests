@@ -51,12 +51,31 @@ test "a field that creeps is laid down as silt on the other bank" {
   expect aftermath.terrain.river.bank_of(field) == :south
 }
 
+test "a field that two stretches strike takes the wear of both" {
+  var terrain = bare_terrain(oxbow)
+  neck = field_named("G5")
+  expect terrain.strikes(:low).filter(strike => strike.field == neck).map(strike => strike.wear)
+    == [2, 2]
+  expect terrain.flooded(:low).terrain.ground(neck).strength == 26 - 4
+
+  terrain.named("G5").strength = 4
+  expect terrain.flooded(:low).shifts.map(shift => shift.field) == [neck]
+}
+
+test "fields give way from source to mouth" {
+  var terrain = bare_terrain(oxbow)
+  for name in ["I6", "G5", "E6"] { terrain.named(name).strength = 1 }
+  expect terrain.flooded(:low).shifts.map(shift => "{shift.field} faced {shift.facing}")
+    == ["E6 faced E5", "G5 faced F5", "I6 faced I5"]
+}
+
 test "a cutoff spares the banks of the loop that it drains" {
   var terrain = bare_terrain(oxbow)
   for name in ["G5", "G2"] { terrain.named(name).strength = 1 }
   expect terrain.wear_on("G2") > 0
   aftermath = terrain.flooded(:low)
   expect aftermath.shifts.map(shift => (shift.movement, "{shift.field}")) == [(:cutoff, "G5")]
+  expect aftermath.terrain.ground(field_named("G2")).strength == 0
 }
 
 test "over many floods, the rim stands and no field gives way twice in one" (floods: [Flood; 60]) {
