@@ -119,6 +119,24 @@ pub fn Game.play_season(edit self, orders: Orders) -> List<Shift> {
       or any shift in result { shift.movement == :creep and shift.field == field }
   }
 
+  // Whatever the shifts say, nobody loses rock, or a field that the water didn't wear through.
+  spec with_works = before.terrain.worked(orders.north).worked(orders.south)
+  claim every field: Field {
+    if @deeds.owner(field) != before.deeds.owner(field) {
+      not field.is_rim()
+        and before.terrain.river.runs_beside(field)
+        and with_works.is_worn_through(field, with_works.strikes(flood))
+    }
+  }
+
+  // Every field that creeps goes to whoever owned the field that faced it.
+  claim every shift in result {
+    if shift.movement == :creep
+        and not result.any(other => other.movement == :creep and other.field == shift.facing) {
+      @deeds.owner(shift.field) == before.deeds.owner(shift.facing)
+    }
+  }
+
   for estate in Estate.all {
     if orders.of(estate) is some(order) { @timber_stocks[Int(estate)] += timber_from(order.work) }
   }

@@ -57,6 +57,10 @@ pub fn River.flows_along(self, stretch: Stretch) -> Bool {
   @course.get(at + 1) == stretch.to
 }
 
+pub spec fn River.is_upstream(self, corner: Corner, other: Corner) -> Bool {
+  @course.find(corner) is some(at) and @course.find(other) is some(other_at) and at < other_at
+}
+
 // Returns 1 where the course turns right, which swings the water at the north bank, and -1 where it
 // turns left. It's straight at each end, and beyond them.
 pub fn River.turn(self, at: Int) -> Int {
@@ -76,6 +80,10 @@ pub fn Stretch.field_on(self, bank: Bank) -> Field {
 }
 
 pub fn River.runs_beside(self, field: Field) -> Bool {
+  claim result == any at in 1..@course.size {
+    field.has_corner(@course[at - 1]) and field.has_corner(@course[at])
+  }
+
   @stretches().any(stretch => field.has_corner(stretch.from) and field.has_corner(stretch.to))
 }
 
@@ -102,6 +110,13 @@ pub fn River.break_through(edit self, field: Field) -> Movement {
   // Creep leaves the rest of the river where it was. Anything more is a cutoff.
   claim (result == :creep)
     == every corner in old @course { field.has_corner(corner) or @course.has(corner) }
+
+  // A cutoff only takes corners out of the course, and creep never leaves it as it was.
+  claim if result == :cutoff {
+    every corner in @course { (old @course).has(corner) }
+  }
+
+  claim @course != old @course
 
   // Either way, the new channel runs along this field.
   claim every corner in @course { field.has_corner(corner) or (old @course).has(corner) }

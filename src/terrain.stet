@@ -121,6 +121,20 @@ fn Terrain.swings(self, stretches: [Stretch]) -> List<Int> {
 
 // Lists what a flood would do to the banks, from source to mouth. Each stretch strikes at most one.
 pub fn Terrain.strikes(self, flood: Flood) -> List<Strike> {
+  // Only the river's own water wears a field, and never the rim.
+  claim every strike in result {
+    @river.flows_along(strike.stretch)
+      and @river.runs_beside(strike.field)
+      and strike.is_across_the_water()
+      and strike.wear > 0
+      and not strike.field.is_rim()
+  }
+
+  // The strikes run from source to mouth.
+  claim every later in 1..result.size {
+    @river.is_upstream(result[later - 1].stretch.from, result[later].stretch.from)
+  }
+
   stretches = @river.stretches()
   swings = @swings(stretches)
   var strikes = List<Strike>()
@@ -143,14 +157,71 @@ pub fn Terrain.strikes(self, flood: Flood) -> List<Strike> {
 // The flood wears all of the banks at once. Then the fields that are worn through give way, from
 // source to mouth, unless the water that struck them has already moved.
 pub fn Terrain.flooded(self, flood: Flood) -> Aftermath {
+  spec struck = @strikes(flood)
+
+  // A field that stands takes the wear of every stretch that strikes it, and nothing else changes.
+  claim every field: Field {
+    if not result.shifts.any(shift => shift.field == field) {
+      result.terrain.ground(field).is_worn_from(@ground(field), total_wear(struck, field))
+    }
+  }
+
+  // A field gives way only if it's worn through. It does so once, and becomes bare silt.
+  claim every shift in result.shifts {
+    @is_worn_through(shift.field, struck)
+      and result.terrain.ground(shift.field) == Ground.new(:silt)
+  }
+
+  claim every later in 0..result.shifts.size {
+    every earlier in 0..later { result.shifts[earlier].field != result.shifts[later].field }
+  }
+
+  // Each shift comes of a strike, and they come in the strikes' order.
+  claim every shift in result.shifts {
+    any strike in struck { shift.comes_of(strike) }
+  }
+
+  claim are_in_order(result.shifts, struck)
+
+  // The first field that's struck and worn through always goes. Without one, the river stays put.
+  claim if struck.first_where(strike => @is_worn_through(strike.field, struck)) is some(first) {
+    result.shifts.size > 0 and result.shifts[0].comes_of(first)
+  } else {
+    result.shifts.is_empty() and result.terrain.river == @river
+  }
+
+  // The shifts are just the river's moves, so a cutoff is never passed off as creep.
+  claim River.break_through.calls.size == result.shifts.size
+  claim every River.break_through(_, field) returned movement {
+    any shift in result.shifts { shift.field == field and shift.movement == movement }
+  }
+
   strikes = @strikes(flood)
   var terrain = self, shifts = List<Shift>()
-  for strike in strikes {
+  for at, strike in strikes {
+    invariant every field: Field {
+      terrain.ground(field).is_worn_from(@ground(field), total_wear(strikes[..at], field))
+    }
+
     edit ground = terrain.grounds[strike.field.index()]
     ground.strength = max(ground.strength - strike.wear, 0)
   }
 
-  for strike in strikes {
+  spec worn = terrain
+  for at, strike in strikes {
+    invariant are_in_order(shifts, strikes[..at])
+    invariant every field: Field {
+      shifts.any(shift => shift.field == field) or terrain.ground(field) == worn.ground(field)
+    }
+
+    invariant shifts.is_empty()
+      == every earlier in strikes[..at] { not @is_worn_through(earlier.field, strikes) }
+    invariant if shifts.is_empty() { terrain.river == @river }
+    invariant if shifts.first() is some(shift) {
+      strikes.first_where(other => @is_worn_through(other.field, strikes)) is some(first)
+        and shift.comes_of(first)
+    }
+
     field = strike.field
     if terrain.ground(field).strength > 0 or not terrain.river.flows_along(strike.stretch) {
       continue
@@ -163,4 +234,37 @@ pub fn Terrain.flooded(self, flood: Flood) -> Aftermath {
   }
 
   Aftermath { terrain, shifts }
+}
+
+spec fn Strike.is_across_the_water(self) -> Bool {
+  @field != @facing
+    and @field.has_corner(@stretch.from)
+    and @field.has_corner(@stretch.to)
+    and @facing.has_corner(@stretch.from)
+    and @facing.has_corner(@stretch.to)
+}
+
+spec fn total_wear(strikes: [Strike], field: Field) -> Int {
+  strikes.sum(strike => if strike.field == field { strike.wear } else { 0 })
+}
+
+spec fn Ground.is_worn_from(self, before: Ground, wear: Int) -> Bool {
+  @strength == max(before.strength - wear, 0) and self == Ground { ..before, strength: @strength }
+}
+
+pub spec fn Terrain.is_worn_through(self, field: Field, strikes: [Strike]) -> Bool {
+  total_wear(strikes, field) >= @ground(field).strength
+}
+
+spec fn Shift.comes_of(self, strike: Strike) -> Bool {
+  @field == strike.field and @facing == strike.facing
+}
+
+// Whether each shift comes of a later strike than the shift before it does.
+spec fn are_in_order(shifts: [Shift], strikes: [Strike]) -> Bool {
+  shift = shifts.last() else return true
+  strike = strikes.last() else return false
+  earlier = strikes[..strikes.size - 1]
+  are_in_order(shifts, earlier)
+    or (shift.comes_of(strike) and are_in_order(shifts[..shifts.size - 1], earlier))
 }
