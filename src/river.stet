@@ -33,6 +33,11 @@ pub table Heading | dx: Int | dy: Int {
 // One field's length of river, which flows from `from` to `to`.
 pub data Stretch { from: Corner, to: Corner }
 
+// Whether the stretch is one field long, and has a field on each side.
+pub spec fn Stretch.is_in_valley(self) -> Bool {
+  are_neighbors(@from, @to) and (@from.is_inland() or @to.is_inland())
+}
+
 // Follows the headings from the source. Returns none unless they make a whole river.
 pub fn River.follow(headings: [Heading]) -> River? {
   var course: List<Corner> = [source], here = source
@@ -49,6 +54,9 @@ pub fn River.follow(headings: [Heading]) -> River? {
 
 // Lists the stretches from source to mouth.
 pub fn River.stretches(self) -> List<Stretch> {
+  claim never panics
+  claim every stretch in result { stretch.is_in_valley() }
+
   List.filled_by(@course.size - 1, at => Stretch { from: @course[at], to: @course[at + 1] })
 }
 
@@ -64,6 +72,9 @@ pub spec fn River.is_upstream(self, corner: Corner, other: Corner) -> Bool {
 // Returns 1 where the course turns right, which swings the water at the north bank, and -1 where it
 // turns left. It's straight at each end, and beyond them.
 pub fn River.turn(self, at: Int) -> Int {
+  claim never panics
+  claim -1 <= result <= 1
+
   if at < 1 or at > @course.size - 2 { return 0 }
   (before, here, after) = (@course[at - 1], @course[at], @course[at + 1])
   (here.x - before.x) * (after.y - here.y) - (here.y - before.y) * (after.x - here.x)
@@ -71,6 +82,9 @@ pub fn River.turn(self, at: Int) -> Int {
 
 // Returns the field beside the stretch on that bank.
 pub fn Stretch.field_on(self, bank: Bank) -> Field {
+  proved require @is_in_valley()
+  claim never panics
+
   // Looking downstream, the north bank is on the left.
   is_above_or_west = (bank == :north) == (@to.x > @from.x or @to.y < @from.y)
   is_level = @from.y == @to.y
@@ -106,6 +120,7 @@ pub type Movement = creep | cutoff
 pub fn River.break_through(edit self, field: Field) -> Movement {
   require not field.is_rim()
   require @runs_beside(field)
+  claim never panics
 
   // Creep leaves the rest of the river where it was. Anything more is a cutoff.
   claim (result == :creep)

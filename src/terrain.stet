@@ -99,8 +99,26 @@ pub proof fn neither_order_comes_first(terrain: Terrain, a: Order, b: Order) {
 
 // Returns how hard each stretch swings at its north bank, or if that's negative, at its south bank.
 fn Terrain.swings(self, stretches: [Stretch]) -> List<Int> {
+  proved require every stretch in stretches { stretch.is_in_valley() }
+  claim never panics
+  claim result.size == stretches.size and every swing in result { -30 <= swing <= 30 }
+
   var swings = List.filled(stretches.size, 0)
   for at, stretch in stretches {
+    invariant swings.size == stretches.size
+    invariant every other, swing in swings {
+      swing.abs()
+        <= if other < at {
+          30
+        } else if other < at + 2 {
+          6
+        } else if other == at + 2 {
+          3
+        } else {
+          0
+        }
+    }
+
     for offset, weight in turn_weights { swings[at] += weight * @river.turn(at + offset - 2) }
 
     north = @ground(stretch.field_on(:north)).earthwork
@@ -121,6 +139,8 @@ fn Terrain.swings(self, stretches: [Stretch]) -> List<Int> {
 
 // Lists what a flood would do to the banks, from source to mouth. Each stretch strikes at most one.
 pub fn Terrain.strikes(self, flood: Flood) -> List<Strike> {
+  claim never panics
+
   // Only the river's own water wears a field, and never the rim.
   claim every strike in result {
     @river.flows_along(strike.stretch)
@@ -158,6 +178,9 @@ pub fn Terrain.strikes(self, flood: Flood) -> List<Strike> {
 // source to mouth, unless the water that struck them has already moved.
 pub fn Terrain.flooded(self, flood: Flood) -> Aftermath {
   spec struck = @strikes(flood)
+
+  // Whatever shape the river has got into, a flood can't stop the game.
+  claim never panics
 
   // A field that stands takes the wear of every stretch that strikes it, and nothing else changes.
   claim every field: Field {
