@@ -76,6 +76,20 @@ pub fn Game.refusal(self, estate: Estate, order: Order) -> Refusal? {
     @deeds.owner(order.field) == estate and @timber(estate) + timber_from(order.work) >= 0
   }
 
+  // An order is allowed exactly when the estate can reach the field, use it and pay.
+  spec land = @terrain.ground(order.field)
+  spec is_workable = @deeds.owner(order.field) == estate
+    and @terrain.river.bank_of(order.field) == estate.home
+    and 0 < order.field.column < 17
+    and 0 < order.field.row < 9
+  claim (result is none)
+    == (is_workable and match order.work {
+      :reinforce =>
+        land.earthwork is none and @timber(estate) >= 2 and @terrain.river.runs_beside(order.field)
+      :clear => land.is_wooded
+      :dig => land.earthwork is none and @timber(estate) >= 1
+    })
+
   Order { work, field } = order
   ground = @terrain.ground(field)
   if @deeds.owner(field) != estate { return :not_owned }
@@ -112,6 +126,15 @@ pub fn Game.play_season(edit self, orders: Orders) -> List<Shift> {
   spec flood = before.almanac[before.seasons_played]
   claim @terrain == before.terrain.worked(orders.north).worked(orders.south).flooded(flood).terrain
   claim result == before.terrain.worked(orders.north).worked(orders.south).flooded(flood).shifts
+
+  // Each estate pays for its own order, at the same price. The floods to come stay as they were.
+  claim every estate: Estate {
+    @timber(estate)
+      == before.timber(estate)
+        + if orders.of(estate) is some(order) { timber_from(order.work) } else { 0 }
+  }
+
+  claim @seasons_played == before.seasons_played + 1 and @almanac == before.almanac
 
   // A field changes hands only by creeping, whatever is cut off in the same flood.
   claim every field: Field {

@@ -74,7 +74,16 @@ test "the game ends after the almanac's last flood" {
   expect game.is_over()
 }
 
-test "the list of allowed orders leaves none out" (order: Order, estate: Estate) {
-  game = wooded_at("D8")
-  expect game.allowed_orders(estate).has(order) == game.allows(estate, order)
+test "the list of allowed orders leaves none out" {
+  var terrain = bare_terrain(each(straight, oxbow))
+  for field in all_fields { terrain.grounds[field.index()].is_wooded = field.column != 3 }
+  game = game_on(terrain)
+  estate = each(Estate.all)
+  listed = game.allowed_orders(estate)
+  for field in all_fields {
+    for work in Work.all {
+      order = Order { work, field }
+      expect listed.has(order) == game.allows(estate, order)
+    }
+  }
 }
