@@ -21,6 +21,9 @@ const enough_timber = 4
 
 // Plays out the next floods, supposing that this is the only order that anyone gives.
 pub fn project(game: Game, estate: Estate, order: Order?, foresight: Foresight) -> List<Outcome> {
+  proved require game.allows(estate, order)
+  claim result.size == min(foresight, game.seasons_left())
+
   var future = copy game, outcomes = List<Outcome>()
   for ahead in 0..min(foresight, game.seasons_left()) {
     shifts = future.play_season(if ahead == 0 { Orders.only(estate, order) } else { Orders {} })
@@ -32,6 +35,8 @@ pub fn project(game: Game, estate: Estate, order: Order?, foresight: Foresight) 
 
 // Scores an order for the estate. Once the end of the game is in view, passing leads don't count.
 fn outlook(game: Game, estate: Estate, order: Order?, foresight: Foresight) -> Int {
+  proved require game.allows(estate, order)
+
   outcomes = project(game, estate, order, foresight)
   last = outcomes.last() else panic("there's a season left to play")
   lasting = lasting_lead_points * last.game.lead(estate)
@@ -51,8 +56,22 @@ pub fn choose(game: Game, estate: Estate, foresight: Foresight) -> Order? {
   // The computer is bound by the same rules as a player.
   claim game.allows(estate, result)
 
+  // No order that it could give looks better, at this foresight, and it acts only to beat waiting.
+  spec chosen = outlook(game, estate, result, foresight)
+  claim every order in game.allowed_orders(estate) {
+    outlook(game, estate, order, foresight) <= chosen
+  }
+
+  claim result is none or chosen > outlook(game, estate, none, foresight)
+
   var best: Order? = none, best_outlook = outlook(game, estate, none, foresight)
-  for order in game.allowed_orders(estate) {
+  orders = game.allowed_orders(estate)
+  for at, order in orders {
+    invariant best_outlook == outlook(game, estate, best, foresight)
+    invariant every tried in orders[..at] {
+      outlook(game, estate, tried, foresight) <= best_outlook
+    }
+
     points = outlook(game, estate, order, foresight)
     if points > best_outlook {
       best = order

@@ -1,4 +1,6 @@
-import ./samples { bare_terrain, bend, field_named, game_on, order_to, straight }
+import ./samples {
+  bare_terrain, bend, field_named, game_on, game_with_h3_lost_in, order_to, straight,
+}
 import ./survey
 
 // An estate with no foresight always waits.
@@ -42,6 +44,18 @@ test "it saves a field from a flood that's three seasons off, if it looks that f
   game = game_on(terrain)
   expect choose(game, :north, 2) is none
   expect choose(game, :north, 3) == order_to(:reinforce, "H3")
+}
+
+test "it sees a loss that's just within its foresight, and none beyond" {
+  foresight = each(1..=16)
+  expect choose(game_with_h3_lost_in(foresight), :north, foresight) is not none
+  expect choose(game_with_h3_lost_in(foresight + 1), :north, foresight) is none
+}
+
+test "it would rather gain a field sooner, until the end of the game is in view" {
+  (sooner, later) = (game_with_h3_lost_in(14), game_with_h3_lost_in(15))
+  expect outlook(sooner, :south, none, 15) > outlook(later, :south, none, 15)
+  expect outlook(sooner, :south, none, 16) == outlook(later, :south, none, 16)
 }
 
 test "of equally good orders, it takes the one nearest its own rim, and then furthest west" {

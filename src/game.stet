@@ -120,6 +120,7 @@ pub fn Game.allowed_orders(self, estate: Estate) -> List<Order> {
 pub fn Game.play_season(edit self, orders: Orders) -> List<Shift> {
   require not @is_over()
   require @allows(:north, orders.north) and @allows(:south, orders.south)
+  proved require not @is_over() and @allows(:north, orders.north) and @allows(:south, orders.south)
 
   // Erosion depends on the ground, the works and the flood, and not on whose they are.
   spec before = old self
@@ -170,4 +171,13 @@ pub fn Game.play_season(edit self, orders: Orders) -> List<Shift> {
   @terrain = aftermath.terrain
   @seasons_played += 1
   aftermath.shifts
+}
+
+// The game that a season leaves, for claims, which can't call play_season.
+pub fn Game.after(self, orders: Orders) -> Game {
+  require not @is_over() and @allows(:north, orders.north) and @allows(:south, orders.south)
+
+  var game = self
+  _ = game.play_season(orders)
+  game
 }

@@ -34,3 +34,11 @@ pub const bend = "EEEEEENNEEEESSEEEEEEEE"
 
 // A loop to the north, around F3 to H4, whose neck is G5.
 pub const oxbow = "EEEEEENWNNEEESSWSEEEEEEEEEEE"
+
+// The river wears H3 through in the given season, unless North builds a wall. All else holds.
+pub fn game_with_h3_lost_in(season: Size) -> Game {
+  var terrain = bare_terrain(bend)
+  for edit ground in terrain.grounds { ground.strength = 1000 }
+  terrain.grounds[field_named("H3").index()].strength = 3 * season
+  game_on(terrain)
+}

@@ -94,6 +94,19 @@ fn Session.objection(self, order: Order?) -> Text? {
 }
 
 fn Session.play_season(edit self, order: Order?) -> List<Text> {
+  proved require not @game.is_over() and @game.allows(@player, order)
+
+  // The computer chooses from the game as the season began, so it can't have seen this order.
+  spec before = old self
+  spec chosen = computer.choose(before.game, before.player.rival(), before.foresight)
+  claim @game == before.game.after(
+    if before.player == :north {
+      Orders { north: order, south: chosen }
+    } else {
+      Orders { north: chosen, south: order }
+    }
+  )
+
   start = @game
   reply = computer.choose(start, @player.rival(), @foresight)
   orders = match @player {

@@ -1,7 +1,7 @@
 import ./game { season_count, timber_from }
 import ./grid { all_fields }
 import ./map { mark_on }
-import ./samples { bare_terrain, field_named, game_on, straight }
+import ./samples { bare_terrain, field_named, game_on, game_with_h3_lost_in, straight }
 import ./survey
 import ./terrain { Soil, Work, ditch_strength, wall_strength }
 
@@ -36,6 +36,19 @@ test "the computer's order is the same whatever the player orders" {
   }
 
   expect replies.size == 1
+}
+
+test "the computer looks as far ahead as it was told to" {
+  foresight = each(1..=16)
+  for (season, does_wait) in [(foresight, false), (foresight + 1, true)] {
+    var session = Session.new(game_with_h3_lost_in(season), :south, foresight)
+    expect session.respond("wait").has("North waited. South waited.") == does_wait
+
+    // When it plays both estates, that goes for the player's too.
+    var watched = Session.new(game_with_h3_lost_in(season), :north, foresight)
+    _ = watched.watch()
+    expect (watched.past[0].story[0] == "North waited. South waited.") == does_wait
+  }
 }
 
 test "no order is taken after the last season" {
