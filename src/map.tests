@@ -64,6 +64,54 @@ test "the map marks each gain and loss, for either estate, and nothing else" {
   }
 }
 
+// Counts from the west edge of the first row of fields.
+fn symbol_at(lines: [Text], across: Int, down: Int) -> Char {
+  lines[1 + down].char_list().get(3 + across) else ' '
+}
+
+fn side_kind(symbol: Char) -> Str {
+  match symbol {
+    '═' | '║' => "river"
+    '╌' | '╎' => "old border"
+    else => "land"
+  }
+}
+
+fn side_between(game: Game, a: Field, b: Field) -> Str {
+  is_wet = game.terrain.river.stretches().any(stretch => {
+    [a, b].all(field => field.has_corner(stretch.from) and field.has_corner(stretch.to))
+  })
+
+  if is_wet { return "river" }
+  if game.deeds.owner(a) == game.deeds.owner(b) { "land" } else { "old border" }
+}
+
+test "the river, the border, the trees and the works can be read back from the map" {
+  seed = each(0..20)
+  var game = survey.new_game(seed), rng = random.new(seed)
+  while not game.is_over() { _ = game.play_season(random_orders(game, edit rng)) }
+  lines = draw(game, Marks { viewer: :south, earlier: game.deeds })
+  for field in all_fields {
+    (across, down) = (4 * field.column + 2, 2 * field.row)
+    ground = game.terrain.ground(field)
+    expect (symbol_at(lines, across - 1, down) == '♣') == ground.is_wooded
+    expect (symbol_at(lines, across, down) == '#') == (ground.earthwork == :wall)
+    expect (symbol_at(lines, across, down) == 'u') == (ground.earthwork == :ditch)
+    expect (symbol_at(lines, across + 1, down) == '░') == (game.deeds.owner(field) == :south)
+    if Field.at(field.column + 1, field.row) is some(east) {
+      expect side_kind(symbol_at(lines, across + 2, down)) == side_between(game, field, east)
+    }
+
+    if Field.at(field.column, field.row + 1) is some(south) {
+      expect side_kind(symbol_at(lines, across, down + 1)) == side_between(game, field, south)
+    }
+  }
+}
+
+test "the key says whose gains and losses are marked" {
+  expect key(:north).last() == "+ gained by North  - lost by North  ! about to give way"
+}
+
 test "color adds only color" {
   game = survey.new_game(1)
   marks = Marks { viewer: :south, earlier: survey.new_game(2).deeds }

@@ -1,7 +1,7 @@
 import ./game { season_count, timber_from }
 import ./grid { all_fields }
 import ./map { mark_on }
-import ./samples { bare_terrain, field_named, game_on, game_with_h3_lost_in, straight }
+import ./samples { bare_terrain, field_named, game_on, game_with_h3_lost_in, oxbow, straight }
 import ./survey
 import ./terrain { Soil, Work, ditch_strength, wall_strength }
 
@@ -105,12 +105,82 @@ test "every gain and loss is on that season's map, both then and later" {
     lines = session.respond("wait")
     games.push(session.game)
     expect_marks(lines, player, games[season - 1], games[season])
+    expect_marks([""] + session.respond("map"), player, games[season - 1], games[season])
     expect_marks(session.respond("changes"), player, games[0], games[season])
   }
 
   for season in 0..=16 {
     expect_marks(session.respond("map {season}"), player, games[max(season - 1, 0)], games[season])
   }
+}
+
+test "a forecast marks the gains and losses from now on, in every season" {
+  player = each(Estate.all)
+  var session = Session.new(survey.new_game(each(0..3)), player, 1)
+  for season in 1..=16 {
+    now = session.game
+    order = computer.choose(now, player, 2)
+    var future = now.after(Orders.only(player, order))
+    for _ in season..min(season + 3, 16) { future = future.after(Orders {}) }
+
+    lines = session.respond("forecast {command.order_text(order)}")
+    expect_marks(lines, player, now, future)
+    expect lines.count(line => line.contains("flood of season")) == min(4, 17 - season)
+    (then_held, now_held) = (future.deeds.held_by(player), now.deeds.held_by(player))
+    expect lines.last() == "You would hold {then_held} fields, and you hold {now_held} now."
+    _ = session.respond(command.order_text(order))
+  }
+}
+
+fn fields_marked(symbol: Char, map_lines: [Text]) -> List<Text> {
+  all_fields.filter(field => mark_on(map_lines, field) == symbol).map(field => "{field}")
+}
+
+test "a field is marked ! just before the flood that takes it" {
+  var session = Session.new(game_with_h3_lost_in(2), :north, 1)
+  expect fields_marked('!', session.respond("map")) == []
+  expect fields_marked('!', session.respond("wait")[1..]) == ["H3"]
+  expect fields_marked('!', session.respond("map")) == ["H3"]
+
+  lines = session.respond("wait")[1..]
+  expect fields_marked('!', lines) == [] and fields_marked('-', lines) == ["H3"]
+}
+
+test "a neck that's about to go is marked !, and a bank that it will spare isn't" {
+  var terrain = bare_terrain(oxbow)
+  for name in ["G5", "G2"] { terrain.grounds[field_named(name).index()].strength = 1 }
+  session = Session.new(game_on(terrain), each(Estate.all), 1)
+  expect fields_marked('!', session.opening()[2..]) == ["G5"]
+}
+
+test "! marks each field that would give way next, unless it has just changed hands" {
+  var session = Session.new(survey.new_game(each(0..3)), each(Estate.all), 1)
+  for season in 1..=16 {
+    earlier = session.game.deeds
+    lines = session.respond("wait")[1..]
+    now = session.game
+    shifts = if season == 16 { [] } else { now.terrain.flooded(now.almanac[season]).shifts }
+    for field in all_fields {
+      is_kept = now.deeds.owner(field) == earlier.owner(field)
+      expect (mark_on(lines, field) == '!')
+        == (is_kept and shifts.any(shift => shift.field == field))
+    }
+  }
+}
+
+test "a watched game maps every season's gains and losses" {
+  player = each(Estate.all)
+  var session = Session.new(survey.new_game(3), player, 2)
+  lines = session.watch()
+  tops = List.filled_by(lines.size, at => at).filter(at => lines[at].contains("A   B   C"))
+  expect tops.size == 18
+
+  games = session.past.map(season => season.start) + [session.game]
+  for season in 1..=16 {
+    expect_marks(lines[tops[season] - 1..], player, games[season - 1], games[season])
+  }
+
+  expect_marks(lines[tops[17] - 1..], player, games[0], games[16])
 }
 
 test "the history has the seasons that were played, and no others" {
