@@ -21,3 +21,10 @@ test "any order can be given or forecast by its text" (order: Order?) {
   expect parse(order_text(order)) == :give(order)
   expect parse("forecast {order_text(order)}") == :forecast(order)
 }
+
+test "a command's first letter does the same, and doesn't end the season" {
+  line = each("forecast", "banks", "look F4", "map", "map 3", "help", "quit")
+  short = "{line[..1]} {line.cut(' ').1 else ""}"
+  expect parse(short) == parse(line)
+  expect parse(short) is not :give(_)
+}

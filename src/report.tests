@@ -1,4 +1,8 @@
+import random
 import ./samples { bare_terrain, field_named, game_on, order_to, oxbow, straight }
+import ./survey
+import ./terrain { Flood }
+import ./whole_games { random_orders }
 
 fn tell(edit game: Game, orders: Orders) -> List<Text> {
   before = game
@@ -39,6 +43,26 @@ test "a field that was gained and then cut off is reported as stranded" {
     == ["South keeps G2 F3 G3 H3 F4 G4 H4 G5, stranded across the water."]
 }
 
+test "clearing is told too" {
+  expect work_done(:south, order_to(:clear, "C8")) == "South cleared the trees at C8."
+}
+
+test "fields that are no longer across the water are reported" {
+  joined = game_on(bare_terrain(oxbow, :clay))
+  cut_off = joined.after(Orders { south: order_to(:dig, "G5") })
+  expect strandings(cut_off, joined) == ["South can reach F3 G3 H3 F4 G4 H4 G5 again."]
+}
+
+test "each season names its own flood, and the ones after it" {
+  var almanac = [Flood.low; season_count]
+  almanac[1] = :great
+  almanac[2] = :high
+  var game = Game.new(bare_terrain(straight), almanac).after(Orders {})
+  expect coming_floods(game) == "Floods to come: great, high, low, low, low, low, ..."
+  expect banks(game) == ["The coming great flood won't wear any bank."]
+  expect tell(edit game, Orders {})[1] == "The great flood of season 2: the banks hold."
+}
+
 test "the almanac shows the next few floods" {
   var game = game_on(bare_terrain(straight))
   expect coming_floods(game) == "Floods to come: low, low, low, low, low, low, ..."
@@ -54,6 +78,18 @@ test "the estate with more fields wins" {
   _ = game.play_season(Orders { south: order_to(:dig, "C6") })
   _ = game.play_season(Orders { south: order_to(:dig, "H6") })
   expect verdict(game) == "The treaty has run its term. North wins by 91 fields to 89."
+}
+
+test "the verdict goes by the count of fields, stranded or not" {
+  seed = each(0..20)
+  var game = survey.new_game(seed), rng = random.new(seed)
+  while not game.is_over() { _ = game.play_season(random_orders(game, edit rng)) }
+  north = all_fields.count(field => game.deeds.owner(field) == :north)
+  expect verdict(game).ends_with(match north {
+    0..=89 => "South wins by {180 - north} fields to {north}."
+    90 => "it's a draw."
+    else => "North wins by {north} fields to {180 - north}."
+  })
 }
 
 test "a field's details" {
@@ -76,4 +112,9 @@ test "the banks that the next flood will wear" {
     "  Field  Owner  Ground            Strength  Wear",
     "  G6     South  loam and a ditch         1    12  creep",
   ]
+}
+
+test "a bank that's struck twice is listed once, with the wear of both" {
+  rows = banks(game_on(bare_terrain(oxbow))).map(row => row.words().list().join(" "))
+  expect rows.filter(row => row.starts_with("G5 ")) == ["G5 South loam 26 4"]
 }

@@ -87,6 +87,30 @@ test "every hint can be followed, and there's no advice after the end" {
   for line in ["hint", "banks", "forecast"] { expect session.respond(line) == [game_over] }
 }
 
+test "hints and forecasts look four floods ahead, whatever the computer's foresight" {
+  foresight = each(1, 16)
+  var near = Session.new(game_with_h3_lost_in(4), :north, foresight)
+  expect near.respond("hint") == ["In your place, the computer would reinforce H3."]
+  expect near.respond("forecast").has("  South gains H3.")
+
+  var far = Session.new(game_with_h3_lost_in(5), :north, foresight)
+  expect far.respond("hint") == ["In your place, the computer would wait."]
+  expect not far.respond("forecast").has("  South gains H3.")
+}
+
+test "commands that take no time describe the game as it stands, and change nothing" {
+  var session = Session.new(game_with_h3_lost_in(3), :north, 1)
+  _ = session.respond("wait")
+  before = session
+  expect session.respond("look H3") == ["H3 is North's: loam, with a strength of 6."]
+  expect session.respond("banks") == report.banks(before.game)
+  expect session.respond("map").has(map.key(:north)[2])
+  expect session.respond("rules").join("\n") == rules.trim_end()
+  expect session.respond("help").join("\n") == command.help
+  for line in ["hint", "forecast", "map 1", "changes", "history"] { _ = session.respond(line) }
+  expect session == before
+}
+
 // Checks the printed map that begins on the second line.
 fn expect_marks(lines: [Text], player: Estate, before: Game, after: Game) {
   for field in all_fields {
@@ -190,6 +214,17 @@ test "the history has the seasons that were played, and no others" {
   expect session.respond("history")
     == ["North waited. South built a wall at C6.", "The low flood of season 1: the banks hold."]
   expect session.respond(each("map -1", "map 2")) == ["There are maps for seasons 0 to 1."]
+}
+
+test "the past is retold in order, each season with its own map" {
+  var session = Session.new(game_with_h3_lost_in(2), :north, 1)
+  for _ in 0..2 { _ = session.respond("wait") }
+  first = ["North waited. South waited.", "The low flood of season 1: the banks hold."]
+  second = ["North waited. South waited.", "The low flood of season 2:", "  South gains H3."]
+  expect session.respond("history").join("\n") == first.join("\n") + "\n" + second.join("\n")
+  expect session.respond("map 1").join("\n").ends_with(first.join("\n"))
+  expect session.respond("map 2").join("\n").ends_with(second.join("\n"))
+  expect session.respond("changes").has("South gains H3.")
 }
 
 test "the rules and the help give the numbers that the game uses" {
