@@ -42,3 +42,55 @@ test "a watched game needs no input, and is the same game from either bank" with
     expect endings[0] == endings[1]
   })
 }
+
+fn watched(seed: Int, estate: Estate, foresight: Foresight) -> Text {
+  var session = Session.new(survey.new_game(seed), estate, foresight)
+  lines = session.watch().join("\n")
+  "THE RIVER IS THE BORDER (valley {seed})\n{lines}\n"
+}
+
+test "the options reach the game, and the foresight is 4 unless it's given" with scenarios {
+  with_tool(() => {
+    var games = Set<Text>()
+    for foresight in [1, 3, 4, 16] {
+      game = run_command("--seed 7 --watch --estate north --foresight {foresight}").stdout
+      expect game == watched(7, :north, foresight)
+      games.add(game)
+    }
+
+    expect games.size == 4
+    expect run_command("--seed 7 --watch").stdout == watched(7, :south, 4)
+  })
+}
+
+test "a new valley can be played again by the seed in its title" with scenarios {
+  with_tool(() => {
+    openings = List.filled_by(3, _ => run_command("").stdout)
+    expect Set.of(openings).size > 1
+    for opening in openings {
+      seed = opening.lines()[0].trim_prefix("THE RIVER IS THE BORDER (valley ").trim_suffix(")")
+      expect run_command("--seed {seed}").stdout == opening
+    }
+  })
+}
+
+test "maps are colored only on a terminal, and not if NO_COLOR is set" with scenarios {
+  with_tool(() => {
+    has_terminal = each(true, false)
+    setting = each("", "NO_COLOR=1")
+    result = run_command("{setting} --seed 7 --watch --foresight 1", has_terminal: has_terminal)
+    expect result.exit_code == 0
+    expect result.stdout.contains("\u{1b}[") == (has_terminal and setting == "")
+  })
+}
+
+test "the opening in README.md can be played" with scenarios {
+  with_tool(() => {
+    shown =
+      run_command("--seed 7", input: "banks\nforecast reinforce L7\nreinforce L7\nchanges\n").stdout
+    expect shown.contains("Floods to come: great, high, great, high, low, high, ...")
+    expect shown.contains("  L7     South  loam               26     9\n")
+    expect shown.contains("  South gains G4 H4 M6.\nYou would hold 93 fields")
+    expect shown.contains("South built a wall at L7.")
+  })
+}
