@@ -53,6 +53,9 @@ const ditch_pull = 6
 const wall_rebound = 3
 const rebound_distances = [2, 3]
 
+// More than any stretch's turns, ditches and rebounds can add up to.
+const max_swing = 30
+
 pub fn Terrain.ground(self, field: Field) -> Ground { @grounds[field.index()] }
 
 fn Ground.worked(self, work: Work) -> Ground {
@@ -101,23 +104,12 @@ pub proof fn neither_order_comes_first(terrain: Terrain, a: Order, b: Order) {
 fn Terrain.swings(self, stretches: [Stretch]) -> List<Int> {
   proved require every stretch in stretches { stretch.is_in_valley() }
   claim never panics
-  claim result.size == stretches.size and every swing in result { -30 <= swing <= 30 }
+  claim result.size == stretches.size and every swing in result { swing.abs() <= max_swing }
 
   var swings = List.filled(stretches.size, 0)
   for at, stretch in stretches {
     invariant swings.size == stretches.size
-    invariant every other, swing in swings {
-      swing.abs()
-        <= if other < at {
-          30
-        } else if other < at + 2 {
-          6
-        } else if other == at + 2 {
-          3
-        } else {
-          0
-        }
-    }
+    invariant every other, swing in swings { swing.abs() <= swing_limit(other - at) }
 
     for offset, weight in turn_weights { swings[at] += weight * @river.turn(at + offset - 2) }
 
@@ -159,6 +151,13 @@ pub fn Terrain.strikes(self, flood: Flood) -> List<Strike> {
   swings = @swings(stretches)
   var strikes = List<Strike>()
   for at, stretch in stretches {
+    // The last strike is upstream of the stretches that are left.
+    invariant if strikes.last() is some(last) {
+      @river.course.find(last.stretch.from) is some(place) and place < at
+    }
+
+    prove @river.course.find(stretch.from) == at
+
     swing = swings[at]
     bank: Bank = if swing > 0 { :north } else { :south }
     field = stretch.field_on(bank)
@@ -232,6 +231,7 @@ pub fn Terrain.flooded(self, flood: Flood) -> Aftermath {
 
   spec worn = terrain
   for at, strike in strikes {
+    // The shifts so far come of the strikes so far.
     invariant are_in_order(shifts, strikes[..at])
     invariant every field: Field {
       shifts.any(shift => shift.field == field) or terrain.ground(field) == worn.ground(field)
@@ -257,6 +257,12 @@ pub fn Terrain.flooded(self, flood: Flood) -> Aftermath {
   }
 
   Aftermath { terrain, shifts }
+}
+
+// The most that a stretch can swing so far, if it's this many downstream of the next one to be
+// worked out. Those ahead have only had rebounds. The limits only serve to rule out overflow.
+spec fn swing_limit(ahead: Int) -> Int {
+  if ahead < 0 { max_swing } else { wall_rebound * (3 - ahead).clamp(0, 2) }
 }
 
 spec fn Strike.is_across_the_water(self) -> Bool {
