@@ -34,23 +34,53 @@ Type `rules` for the treaty, and `help` for the commands. With `--seed 7`, try t
 
 ## What's proved
 
-- The river is always one connected course from source to mouth, and never touches itself.
+**The river**
+- It's always one connected course from source to mouth, and never touches itself.
+- No flood can crash the game, whatever shape the river has. Elsewhere, the proofs only cover calls
+  that return.
+- A move counts as creep exactly when the only river that it dries up touched that one field. A
+  flood reports every move as the creep or cutoff that it was. Which bank a field ends up on is only
+  tested.
+
+**The land**
 - Every field has exactly one owner, so the two estates' counts always add up to the whole valley.
-- Settling a cutoff changes no owner, and in a season a field changes hands only if the flood
-  reports that it crept. A move of the river counts as creep exactly when the only river that it
-  dries up touched that one field. That the flood passes this on correctly is only tested.
+- A cutoff changes no owner. A field changes hands only if it crept, and only if it was on the
+  riverbank, wasn't rock, and was worn through by that flood.
+- A field that creeps goes to the owner of the field that faced it, provided that one didn't creep
+  in the same flood. Random games test the rule without that proviso.
+
+**Floods and works**
+- A field that stands loses the wear of every stretch that strikes it, down to 0, and is otherwise
+  unchanged. Which bank a stretch strikes, and how hard, are only tested.
+- Fields give way from source to mouth, each at most once in a flood, and become bare silt. The
+  first that's struck and worn through always goes. Which later ones are spared, and which of
+  several stretches decides the facing field, are only tested.
+- A wall adds 20 to what's left of a field's strength, a ditch leaves 1, and clearing only fells
+  trees. None of them changes another field.
 - A season's erosion depends on the terrain, the works and the flood, and not on who owns what. Two
   works on different fields have the same effect in either order.
-- The computer only gives orders that pass the same check as yours, and that check lets nobody work
-  a rival's land or overspend timber.
+
+**Orders**
+- An order is allowed exactly when the field is yours, on your own bank and not rock, it suits the
+  work, and you have the timber. Finding which bank a field is on is only tested.
+- No season is played with an order that isn't allowed, whether it's yours or the computer's. Each
+  estate pays for its own, at the same price.
+- The computer chooses from the game as the season began, so its order can't depend on yours.
+- At its foresight, no order on its list scores better than the one it takes, and it acts only if
+  that beats waiting. The scoring, and that the list leaves no order out, are only tested.
+
+**Maps**
 - A field's mark is + or - exactly when it was gained or lost between the two states that a map
   compares. Choosing those states, and putting the mark in its place, are only tested.
 
 ## What's only tested
 
-- How much each bank wears, what each work does, and which fields are stranded.
-- That the rules favor neither bank: a game with north and south swapped has the opposite result.
-- That the computer's order doesn't depend on yours, and that it wins more by looking further.
-- The commands, reports, forecasts and drawing of new valleys.
-
-That each season's orders are allowed is also checked as the game runs.
+Besides the parts named above:
+- Whole floods, against a slow, plain version in src/plain_flood.tests. That shares the code that
+  moves the river, which is tested on examples and on random courses.
+- That neither bank is favored: with north and south swapped, a game has the opposite result, and
+  the computer gives the same orders.
+- That the computer sees exactly as many floods ahead as `--foresight` says, and wins more by looking
+  further.
+- Which fields are stranded or marked `!`, and the rest of the map.
+- The options, commands, reports, forecasts, hints, color and drawing of new valleys.
