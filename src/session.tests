@@ -156,6 +156,20 @@ test "a forecast marks the gains and losses from now on, in every season" {
   }
 }
 
+test "a field that's gained and then lost again is marked on a map of both floods" {
+  var session = Session.new(survey.new_game(0), :south, 4)
+  for _ in 0..3 { _ = session.respond("wait") }
+  forecast = session.respond("forecast")
+  for _ in 0..2 { _ = session.respond("wait") }
+
+  for story in [forecast, session.respond("history")] {
+    expect story.has("  South gains C3 J4.") and story.has("  North gains C3 G7 I7.")
+  }
+
+  lines = each(forecast, session.respond("changes"))
+  expect mark_on(lines[1..], field_named("C3")) == '±'
+}
+
 fn fields_marked(symbol: Char, map_lines: [Text]) -> List<Text> {
   all_fields.filter(field => mark_on(map_lines, field) == symbol).map(field => "{field}")
 }
