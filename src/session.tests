@@ -111,13 +111,21 @@ test "commands that take no time describe the game as it stands, and change noth
   expect session == before
 }
 
-// Checks the printed map that begins on the second line.
-fn expect_marks(lines: [Text], player: Estate, before: Game, after: Game) {
+// Checks the printed map that begins on the second line, and covers the floods between these games.
+fn expect_marks(lines: [Text], player: Estate, games: [Game]) {
   for field in all_fields {
-    was_held = before.deeds.owner(field) == player
-    is_held = after.deeds.owner(field) == player
-    expect (mark_on(lines[1..], field) == '+') == (is_held and not was_held)
-    expect (mark_on(lines[1..], field) == '-') == (was_held and not is_held)
+    var gains = 0, losses = 0
+    for at in 1..games.size {
+      was_held = games[at - 1].deeds.owner(field) == player
+      is_held = games[at].deeds.owner(field) == player
+      if is_held and not was_held { gains += 1 }
+      if was_held and not is_held { losses += 1 }
+    }
+
+    mark = mark_on(lines[1..], field)
+    expect (mark == '+') == (gains > losses)
+    expect (mark == '-') == (gains < losses)
+    expect (mark == '±') == (gains == losses and gains > 0)
   }
 }
 
@@ -128,13 +136,13 @@ test "every gain and loss is on that season's map, both then and later" {
   for season in 1..=16 {
     lines = session.respond("wait")
     games.push(session.game)
-    expect_marks(lines, player, games[season - 1], games[season])
-    expect_marks([""] + session.respond("map"), player, games[season - 1], games[season])
-    expect_marks(session.respond("changes"), player, games[0], games[season])
+    expect_marks(lines, player, games.last_items(2))
+    expect_marks([""] + session.respond("map"), player, games.last_items(2))
+    expect_marks(session.respond("changes"), player, games)
   }
 
   for season in 0..=16 {
-    expect_marks(session.respond("map {season}"), player, games[max(season - 1, 0)], games[season])
+    expect_marks(session.respond("map {season}"), player, games[..season + 1].last_items(2))
   }
 }
 
@@ -145,10 +153,14 @@ test "a forecast marks the gains and losses from now on, in every season" {
     now = session.game
     order = computer.choose(now, player, 2)
     var future = now.after(Orders.only(player, order))
-    for _ in season..min(season + 3, 16) { future = future.after(Orders {}) }
+    var games: List<Game> = [now, future]
+    for _ in season..min(season + 3, 16) {
+      future = future.after(Orders {})
+      games.push(future)
+    }
 
     lines = session.respond("forecast {command.order_text(order)}")
-    expect_marks(lines, player, now, future)
+    expect_marks(lines, player, games)
     expect lines.count(line => line.contains("flood of season")) == min(4, 17 - season)
     (then_held, now_held) = (future.deeds.held_by(player), now.deeds.held_by(player))
     expect lines.last() == "You would hold {then_held} fields, and you hold {now_held} now."
@@ -215,10 +227,10 @@ test "a watched game maps every season's gains and losses" {
 
   games = session.past.map(season => season.start) + [session.game]
   for season in 1..=16 {
-    expect_marks(lines[tops[season] - 1..], player, games[season - 1], games[season])
+    expect_marks(lines[tops[season] - 1..], player, games[season - 1..season + 1])
   }
 
-  expect_marks(lines[tops[17] - 1..], player, games[0], games[16])
+  expect_marks(lines[tops[17] - 1..], player, games)
 }
 
 test "the history has the seasons that were played, and no others" {
