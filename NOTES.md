@@ -34,8 +34,9 @@ src/rules.txt has the rules that the player is told. These are the rest.
   its own rim, and then the one furthest west.
 - A new valley is the one of 20 drawn that would end most evenly with no works.
 - A refused order or a mistyped line costs no season. The end of the input quits, and nothing is saved.
-- A forecast's map marks the gains and losses from now to its last flood. That map and `changes`
-  compare two moments, so a field that's lost and won back between them has no mark.
+- A forecast's map marks the gains and losses from now to its last flood. On that map and `changes`,
+  + and - go by a field's first and last owners. One that changed hands and came back is marked ±,
+  and is left out of the lists of gains under `changes`.
 - `!` marks a field that the next flood takes if nobody acts. A + or - takes its place.
 - With `--watch`, + and - are from the side of `--estate`.
 - Maps are colored only on a terminal, and not if NO_COLOR is set.

@@ -9,7 +9,7 @@ river, and leaves the old border behind. Whoever holds more fields after 16 seas
      A   B   C   D   E   F   G   H   I   J
                ·╌╌╌·               ·╌╌╌·          South is shaded
  4   ^   :  ♣# ╎░,░╎ ,   #   #   # ╎░,+╎♣=        ═ river   ╌ old border
-           ·╌╌╌·░░░╔═══════════════════╗          + gained  - lost
+           ·╌╌╌·░░░╔═══════════════════╗          + gained  - lost  ± both
  5   ^   : ╎░,+░░,░║░,░░░#░░░#░░░,░░░,░║ :        ♣ trees   # wall
    ════╗   ·╌╌╌·╌╌╌║░░░░░░░░░░░░░░░░░░░║          , . : = soft to hard soil
  6 ░░^░║ :   :  ♣= ║♣#░░♣.░░░.░░░:░░░.░║ :
@@ -70,8 +70,9 @@ Type `rules` for the treaty, and `help` for the commands. With `--seed 7`, try t
   that beats waiting. The scoring, and that the list leaves no order out, are only tested.
 
 **Maps**
-- A field's mark is + or - exactly when it was gained or lost between the two states that a map
-  compares. Choosing those states, and putting the mark in its place, are only tested.
+- A field is marked exactly when it changed hands in a flood that the map covers: + or - if that came
+  to a gain or a loss, and ± if it came back. Choosing those floods, and putting the mark in its
+  place, are only tested.
 
 ## What's only tested
 

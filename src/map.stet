@@ -8,9 +8,9 @@ import ./treaty { Deeds, Estate }
 
 pub type Style = plain | colored
 
-// Gains and losses are the viewer's, and are counted from the `earlier` deeds. A field that's
-// `threatened` is about to give way.
-pub data Marks { viewer: Estate, earlier: Deeds, threatened: List<Field> = [] }
+// Gains and losses are the viewer's. `earlier` has the deeds from before each flood that the map
+// covers, oldest first. A field that's `threatened` is about to give way.
+pub data Marks { viewer: Estate, earlier: List<Deeds>, threatened: List<Field> = [] }
 
 // A piece of a line. `land` is none for the river and the border.
 data Tile { text: Text, land: Estate? = none }
@@ -39,6 +39,7 @@ table color_code(symbol: Char) -> Str? {
   '♣'                                    => "32"
   '+'                                    => "1;7;32"
   '-'                                    => "1;7;31"
+  '±'                                    => "1;7"
   '!'                                    => "1;33"
   '#' or 'u'                             => "1"
   '░' or '^'                             => "2"
@@ -62,7 +63,7 @@ pub fn key(viewer: Estate) -> List<Text> {
   [
     "South is shaded.  ═ river  ╌ old border  ^ rock  ♣ trees  # wall  u ditch",
     "Soil, soft to hard: , silt  . sand  : loam  = clay",
-    "+ gained by {viewer.title}  - lost by {viewer.title}  ! about to give way",
+    "+ gained by {viewer.title}  - lost by {viewer.title}  ± both  ! about to give way",
   ]
 }
 
@@ -124,18 +125,23 @@ fn ground_symbols(field: Field, ground: Ground) -> Text {
 }
 
 fn mark(field: Field, deeds: Deeds, marks: Marks) -> Str {
-  spec was_held = marks.earlier.owner(field) == marks.viewer
+  spec was_held = (marks.earlier.first() else deeds).owner(field) == marks.viewer
   spec is_held = deeds.owner(field) == marks.viewer
 
-  // Every gain and loss is marked, and nothing else is marked as one.
+  // A field has a mark of change exactly when it changed hands in one of the floods.
+  claim (result is "+" | "-" | "±")
+    == any past in marks.earlier { past.owner(field) != deeds.owner(field) }
+
+  // The mark says what that came to.
   claim (result == "+") == (is_held and not was_held)
   claim (result == "-") == (was_held and not is_held)
 
   owner = deeds.owner(field)
-  if owner != marks.earlier.owner(field) {
+  if marks.earlier.first() is some(first) and first.owner(field) != owner {
     return if owner == marks.viewer { "+" } else { "-" }
   }
 
+  if marks.earlier.any(past => past.owner(field) != owner) { return "±" }
   if marks.threatened.has(field) { "!" } else { " " }
 }
 

@@ -15,7 +15,7 @@ test "a cutoff leaves the old border on the map" {
   terrain.grounds[field_named("C3").index()] = Ground.new(:sand, is_wooded: true)
   terrain.grounds[field_named("C8").index()] = Ground.new(:loam, is_wooded: true)
   var game = game_on(terrain)
-  earlier = game.deeds
+  earlier = [game.deeds]
   _ = game.play_season(Orders { north: order_to(:dig, "L5"), south: order_to(:dig, "G5") })
   _ = game.play_season(Orders { north: order_to(:reinforce, "C5"), south: order_to(:dig, "P6") })
   _ = game.play_season(Orders { north: order_to(:dig, "P2") })
@@ -52,7 +52,7 @@ test "the map marks each gain and loss, for either estate, and nothing else" {
   while not game.is_over() {
     earlier = game.deeds
     _ = game.play_season(random_orders(game, edit rng))
-    lines = draw(game, Marks { viewer, earlier, threatened: all_fields })
+    lines = draw(game, Marks { viewer, earlier: [earlier], threatened: all_fields })
     for field in all_fields {
       expect mark_on(lines, field)
         == match (earlier.owner(field) == viewer, game.deeds.owner(field) == viewer) {
@@ -90,7 +90,7 @@ test "the river, the border, the trees and the works can be read back from the m
   seed = each(0..20)
   var game = survey.new_game(seed), rng = random.new(seed)
   while not game.is_over() { _ = game.play_season(random_orders(game, edit rng)) }
-  lines = draw(game, Marks { viewer: :south, earlier: game.deeds })
+  lines = draw(game, Marks { viewer: :south, earlier: [] })
   for field in all_fields {
     (across, down) = (4 * field.column + 2, 2 * field.row)
     ground = game.terrain.ground(field)
@@ -109,12 +109,12 @@ test "the river, the border, the trees and the works can be read back from the m
 }
 
 test "the key says whose gains and losses are marked" {
-  expect key(:north).last() == "+ gained by North  - lost by North  ! about to give way"
+  expect key(:north).last() == "+ gained by North  - lost by North  ± both  ! about to give way"
 }
 
 test "color adds only color" {
   game = survey.new_game(1)
-  marks = Marks { viewer: :south, earlier: survey.new_game(2).deeds }
+  marks = Marks { viewer: :south, earlier: [survey.new_game(2).deeds] }
   picture = draw(game, marks, :colored).join("\n")
   expect picture.contains("\u{1b}[1;7;32m+\u{1b}[0m")
 

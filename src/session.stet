@@ -122,15 +122,16 @@ fn Session.play_season(edit self, order: Order?) -> List<Text> {
 
 fn Session.forecast(self, order: Order?) -> List<Text> {
   if @objection(order) is some(objection) { return [objection] }
-  var future = @game, story = List<Text>()
+  var future = @game, earlier = List<Deeds>(), story = List<Text>()
   for outcome in computer.project(@game, @player, order, player_foresight) {
+    earlier.push(future.deeds)
     story.append(report.flood(future, outcome.shifts, outcome.game))
     future = outcome.game
   }
 
   held = future.deeds.held_by(@player)
   ["FORECAST, if you {command.order_text(order)} now and then nobody acts:"]
-    + @draw(future, @game.deeds)
+    + @draw(future, earlier)
     + story
     + ["You would hold {held} fields, and you hold {@game.deeds.held_by(@player)} now."]
 }
@@ -148,29 +149,27 @@ fn Session.game_after(self, number: Size) -> read Game {
 fn Session.past_map(self, number: Int) -> List<Text> {
   if not (0 <= number <= @past.size) { return ["There are maps for seasons 0 to {@past.size}."] }
   if number == 0 {
-    start = @game_after(0)
-    return ["When the treaty was signed:"] + @draw(start, start.deeds)
+    return ["When the treaty was signed:"] + @draw(@game_after(0), [])
   }
 
   season = @past[number - 1]
-  ["After season {number}:"] + @draw(@game_after(number), season.start.deeds) + season.story
+  ["After season {number}:"] + @draw(@game_after(number), [season.start.deeds]) + season.story
 }
 
 fn Session.changes(self) -> List<Text> {
-  earlier = @game_after(0).deeds
   ["Since the treaty was signed:"]
-    + @draw(@game, earlier)
-    + report.gains(earlier, @game.deeds)
+    + @draw(@game, @past.map(season => season.start.deeds))
+    + report.gains(@game_after(0).deeds, @game.deeds)
     + [report.standing(@game)]
 }
 
-fn Session.draw(self, game: Game, earlier: Deeds, threatened: [Field] = []) -> List<Text> {
+fn Session.draw(self, game: Game, earlier: [Deeds], threatened: [Field] = []) -> List<Text> {
   map.draw(game, Marks { viewer: @player, earlier, threatened }, @style)
 }
 
 // The map as it stands, with the last flood's gains and losses.
 fn Session.valley(self) -> List<Text> {
-  earlier = @past.last()?.start.deeds else @game.deeds
+  earlier = @past.last_items(1).map(season => season.start.deeds)
   threatened = computer.project(@game, @player, none, 1)
     .flat_map(outcome => outcome.shifts.map(shift => shift.field))
   @draw(@game, earlier, threatened)
