@@ -10,6 +10,11 @@ pub fn mark_on(lines: [Text], field: Field) -> Char {
   lines[1 + 2 * field.row].char_list().get(6 + 4 * field.column) else ' '
 }
 
+// Whether any of the field's three characters on a drawn map is a !.
+pub fn has_warning(lines: [Text], field: Field) -> Bool {
+  lines[1 + 2 * field.row].char_list()[4 + 4 * field.column..].first_items(3).has('!')
+}
+
 test "a cutoff leaves the old border on the map" {
   var terrain = bare_terrain(oxbow, :clay)
   terrain.grounds[field_named("C3").index()] = Ground.new(:sand, is_wooded: true)

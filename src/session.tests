@@ -1,6 +1,6 @@
 import ./game { season_count, timber_from }
 import ./grid { all_fields }
-import ./map { mark_on }
+import ./map { has_warning, mark_on }
 import ./samples { bare_terrain, field_named, game_on, game_with_h3_lost_in, oxbow, straight }
 import ./survey
 import ./terrain { Soil, Work, ditch_strength, wall_strength }
@@ -201,6 +201,15 @@ test "a neck that's about to go is marked !, and a bank that it will spare isn't
   for name in ["G5", "G2"] { terrain.grounds[field_named(name).index()].strength = 1 }
   session = Session.new(game_on(terrain), each(Estate.all), 1)
   expect fields_marked('!', session.opening()[2..]) == ["G5"]
+}
+
+test "a field that was just gained is marked ! if the next flood will take it back" {
+  var session = Session.new(survey.new_game(0), :south, 4)
+  for _ in 0..4 { _ = session.respond("wait") }
+  lines = session.respond("map")
+  expect session.respond("wait").has("  North gains C3 G7 I7.")
+  expect mark_on(lines, field_named("C3")) == '+'
+  expect has_warning(lines, field_named("C3"))
 }
 
 test "! marks each field that would give way next, unless it has just changed hands" {
