@@ -15,11 +15,11 @@ pub data Marks { viewer: Estate, earlier: List<Deeds>, threatened: List<Field> =
 // A piece of a line. `land` is none for the river and the border.
 data Tile { text: Text, land: Estate? = none }
 
-table soil_symbol(soil: Soil) -> Str {
-  :silt => ","
-  :sand => "."
-  :loam => ":"
-  :clay => "="
+table soil_symbol(soil: Soil) -> Char {
+  :silt => ','
+  :sand => '.'
+  :loam => ':'
+  :clay => '='
 }
 
 // The columns say whether the river leaves the corner to the north, east, south and west.
@@ -95,8 +95,8 @@ fn field_tiles(game: Game, y: Int, marks: Marks) -> List<Tile> {
   for x in 0..=width {
     tiles.push(side_tile(game, Corner { x, y }, :south))
     if Field.at(x, y) is some(field) {
-      symbols = ground_symbols(field, game.terrain.ground(field)) + mark(field, game.deeds, marks)
-      tiles.push(Tile { text: symbols, land: game.deeds.owner(field) })
+      [left, middle, right] = field_symbols(field, game, marks)
+      tiles.push(Tile { text: "{left}{middle}{right}", land: game.deeds.owner(field) })
     }
   }
 
@@ -114,35 +114,45 @@ fn gap_tiles(game: Game, y: Int) -> List<Tile> {
   tiles
 }
 
-fn ground_symbols(field: Field, ground: Ground) -> Text {
-  if field.is_rim() { return " ^" }
-  trees = if ground.is_wooded { "♣" } else { " " }
+// A field's three characters: its trees, its ground and its mark.
+fn field_symbols(field: Field, game: Game, marks: Marks) -> [Char; 3] {
+  spec owner = game.deeds.owner(field)
+  spec was_held = (marks.earlier.first() else game.deeds).owner(field) == marks.viewer
+  spec is_held = owner == marks.viewer
+
+  // A field has a mark of change exactly when it changed hands in one of the floods.
+  claim (result[2] is '+' | '-' | '±') == any past in marks.earlier { past.owner(field) != owner }
+
+  // The mark says what that came to.
+  claim (result[2] == '+') == (is_held and not was_held)
+  claim (result[2] == '-') == (was_held and not is_held)
+
+  // Whatever else a field shows, it has a warning exactly when it's about to give way.
+  claim result.has('!') == marks.threatened.has(field)
+
+  ground = game.terrain.ground(field)
+  trees: Char = if ground.is_wooded and not field.is_rim() { '♣' } else { ' ' }
+  change = change_mark(field, game.deeds, marks)
+  warning: Char = if marks.threatened.has(field) { '!' } else { ' ' }
+  [trees, ground_symbol(field, ground), change else warning]
+}
+
+fn ground_symbol(field: Field, ground: Ground) -> Char {
+  if field.is_rim() { return '^' }
   match ground.earthwork {
-    some(:wall) => "{trees}#"
-    some(:ditch) => "{trees}u"
-    none => "{trees}{soil_symbol(ground.soil)}"
+    some(:wall) => '#'
+    some(:ditch) => 'u'
+    none => soil_symbol(ground.soil)
   }
 }
 
-fn mark(field: Field, deeds: Deeds, marks: Marks) -> Str {
-  spec was_held = (marks.earlier.first() else deeds).owner(field) == marks.viewer
-  spec is_held = deeds.owner(field) == marks.viewer
-
-  // A field has a mark of change exactly when it changed hands in one of the floods.
-  claim (result is "+" | "-" | "±")
-    == any past in marks.earlier { past.owner(field) != deeds.owner(field) }
-
-  // The mark says what that came to.
-  claim (result == "+") == (is_held and not was_held)
-  claim (result == "-") == (was_held and not is_held)
-
+fn change_mark(field: Field, deeds: Deeds, marks: Marks) -> Char? {
   owner = deeds.owner(field)
   if marks.earlier.first() is some(first) and first.owner(field) != owner {
-    return if owner == marks.viewer { "+" } else { "-" }
+    return if owner == marks.viewer { '+' } else { '-' }
   }
 
-  if marks.earlier.any(past => past.owner(field) != owner) { return "±" }
-  if marks.threatened.has(field) { "!" } else { " " }
+  if marks.earlier.any(past => past.owner(field) != owner) { '±' } else { none }
 }
 
 // The side of a field that runs east or south from the corner.

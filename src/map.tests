@@ -10,9 +10,9 @@ pub fn mark_on(lines: [Text], field: Field) -> Char {
   lines[1 + 2 * field.row].char_list().get(6 + 4 * field.column) else ' '
 }
 
-// Whether any of the field's three characters on a drawn map is a !.
-pub fn has_warning(lines: [Text], field: Field) -> Bool {
-  lines[1 + 2 * field.row].char_list()[4 + 4 * field.column..].first_items(3).has('!')
+// Returns the field's characters on a drawn map, which has no spaces at the end of a line.
+pub fn symbols_on(lines: [Text], field: Field) -> List<Char> {
+  copy lines[1 + 2 * field.row].char_list()[4 + 4 * field.column..].first_items(3)
 }
 
 test "a cutoff leaves the old border on the map" {

@@ -1,6 +1,6 @@
 import ./game { season_count, timber_from }
 import ./grid { all_fields }
-import ./map { has_warning, mark_on }
+import ./map { mark_on, symbols_on }
 import ./samples { bare_terrain, field_named, game_on, game_with_h3_lost_in, oxbow, straight }
 import ./survey
 import ./terrain { Soil, Work, ditch_strength, wall_strength }
@@ -209,20 +209,18 @@ test "a field that was just gained is marked ! if the next flood will take it ba
   lines = session.respond("map")
   expect session.respond("wait").has("  North gains C3 G7 I7.")
   expect mark_on(lines, field_named("C3")) == '+'
-  expect has_warning(lines, field_named("C3"))
+  expect symbols_on(lines, field_named("C3")).has('!')
 }
 
-test "! marks each field that would give way next, unless it has just changed hands" {
+test "! marks each field that would give way next, and hides no trees" {
   var session = Session.new(survey.new_game(each(0..3)), each(Estate.all), 1)
   for season in 1..=16 {
-    earlier = session.game.deeds
     lines = session.respond("wait")[1..]
     now = session.game
     shifts = if season == 16 { [] } else { now.terrain.flooded(now.almanac[season]).shifts }
     for field in all_fields {
-      is_kept = now.deeds.owner(field) == earlier.owner(field)
-      expect (mark_on(lines, field) == '!')
-        == (is_kept and shifts.any(shift => shift.field == field))
+      expect symbols_on(lines, field).has('!') == shifts.any(shift => shift.field == field)
+      expect symbols_on(lines, field).has('♣') == now.terrain.ground(field).is_wooded
     }
   }
 }
