@@ -37,6 +37,7 @@ src/rules.txt has the rules that the player is told. These are the rest.
 - A forecast's map marks the gains and losses from now to its last flood. On that map and `changes`,
   + and - go by a field's first and last owners. One that changed hands and came back is marked ±,
   and is left out of the lists of gains under `changes`.
-- `!` marks a field that the next flood takes if nobody acts. A + or - takes its place.
+- `!` marks a field that the next flood takes if nobody acts. Beside a + or -, it stands to the
+  left of the soil, as in `!,+`.
 - With `--watch`, + and - are from the side of `--estate`.
 - Maps are colored only on a terminal, and not if NO_COLOR is set.

@@ -71,8 +71,9 @@ Type `rules` for the treaty, and `help` for the commands. With `--seed 7`, try t
 
 **Maps**
 - A field is marked exactly when it changed hands in a flood that the map covers: + or - if that came
-  to a gain or a loss, and ± if it came back. Choosing those floods, and putting the mark in its
-  place, are only tested.
+  to a gain or a loss, and ± if it came back. It has a ! exactly when the map is told that it's
+  about to give way. Choosing those floods and fields, and putting each field in its place on the
+  map, are only tested.
 
 ## What's only tested
 

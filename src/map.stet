@@ -114,7 +114,7 @@ fn gap_tiles(game: Game, y: Int) -> List<Tile> {
   tiles
 }
 
-// A field's three characters: its trees, its ground and its mark.
+// A field's three characters, which show its trees, its ground and its marks.
 fn field_symbols(field: Field, game: Game, marks: Marks) -> [Char; 3] {
   spec owner = game.deeds.owner(field)
   spec was_held = (marks.earlier.first() else game.deeds).owner(field) == marks.viewer
@@ -131,10 +131,13 @@ fn field_symbols(field: Field, game: Game, marks: Marks) -> [Char; 3] {
   claim result.has('!') == marks.threatened.has(field)
 
   ground = game.terrain.ground(field)
-  trees: Char = if ground.is_wooded and not field.is_rim() { '♣' } else { ' ' }
-  change = change_mark(field, game.deeds, marks)
+  middle = ground_symbol(field, ground)
   warning: Char = if marks.threatened.has(field) { '!' } else { ' ' }
-  [trees, ground_symbol(field, ground), change else warning]
+
+  // A field that has changed hands is bare silt, so its warning can go where trees would.
+  if change_mark(field, game.deeds, marks) is some(change) { return [warning, middle, change] }
+  trees: Char = if ground.is_wooded and not field.is_rim() { '♣' } else { ' ' }
+  [trees, middle, warning]
 }
 
 fn ground_symbol(field: Field, ground: Ground) -> Char {
