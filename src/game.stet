@@ -120,7 +120,11 @@ pub fn Game.allowed_orders(self, estate: Estate) -> List<Order> {
 pub fn Game.play_season(edit self, orders: Orders) -> List<Shift> {
   require not @is_over()
   require @allows(:north, orders.north) and @allows(:south, orders.south)
-  proved require not @is_over() and @allows(:north, orders.north) and @allows(:south, orders.south)
+  proved require not @is_over()
+
+  // No caller gives an order that the rules refuse, even if `allows` were to let it through.
+  proved require if orders.north is some(order) { @refusal(:north, order) is none }
+  proved require if orders.south is some(order) { @refusal(:south, order) is none }
 
   // Erosion depends on the ground, the works and the flood, and not on whose they are.
   spec before = old self
@@ -129,12 +133,8 @@ pub fn Game.play_season(edit self, orders: Orders) -> List<Shift> {
   claim result == before.terrain.worked(orders.north).worked(orders.south).flooded(flood).shifts
 
   // Each estate pays for its own order, at the same price. The floods to come stay as they were.
-  claim every estate: Estate {
-    @timber(estate)
-      == before.timber(estate)
-        + if orders.of(estate) is some(order) { timber_from(order.work) } else { 0 }
-  }
-
+  claim @timber(:north) == before.timber(:north) - price_of(orders.north)
+  claim @timber(:south) == before.timber(:south) - price_of(orders.south)
   claim @seasons_played == before.seasons_played + 1 and @almanac == before.almanac
 
   // A field changes hands only by creeping, whatever is cut off in the same flood.
@@ -171,6 +171,16 @@ pub fn Game.play_season(edit self, orders: Orders) -> List<Shift> {
   @terrain = aftermath.terrain
   @seasons_played += 1
   aftermath.shifts
+}
+
+// The prices that the help gives. Keep them apart from timber_from, or one slip would change both.
+spec fn price_of(order: Order?) -> Int {
+  given = order else return 0
+  match given.work {
+    :reinforce => 2
+    :clear => -3
+    :dig => 1
+  }
 }
 
 // The game that a season leaves, for claims, which can't call play_season.
