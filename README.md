@@ -39,8 +39,8 @@ Type `rules` for the treaty, and `help` for the commands. With `--seed 7`, try t
 - No flood can crash the game, whatever shape the river has. Elsewhere, the proofs only cover calls
   that return.
 - A move counts as creep exactly when the only river that it dries up touched that one field. A
-  flood reports every move as the creep or cutoff that it was. Which bank a field ends up on is only
-  tested.
+  flood reports every move as the creep or cutoff that it was, and leaves the river where those moves
+  took it. Which bank a field ends up on is only tested.
 
 **The land**
 - Every field has exactly one owner, so the two estates' counts always add up to the whole valley.

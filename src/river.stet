@@ -144,6 +144,15 @@ pub fn River.break_through(edit self, field: Field) -> Movement {
   if is_neck { :cutoff } else { :creep }
 }
 
+// The river that a move leaves, for claims, which can't call break_through.
+pub fn River.after_breaking(self, field: Field) -> River {
+  require not field.is_rim() and @runs_beside(field)
+
+  var river = self
+  _ = river.break_through(field)
+  river
+}
+
 // Returns the corners on the way from first to last around the field's dry sides.
 fn River.detour(self, field: Field, first: Size, last: Size) -> List<Corner> {
   from = @course[first]

@@ -191,7 +191,8 @@ pub fn Terrain.flooded(self, flood: Flood) -> Aftermath {
   // A field gives way only if it's worn through. It does so once, and becomes bare silt.
   claim every shift in result.shifts {
     @is_worn_through(shift.field, struck)
-      and result.terrain.ground(shift.field) == Ground.new(:silt)
+      and result.terrain.ground(shift.field)
+        == Ground { soil: :silt, is_wooded: false, strength: 14, earthwork: none }
   }
 
   claim every later in 0..result.shifts.size {
@@ -218,6 +219,9 @@ pub fn Terrain.flooded(self, flood: Flood) -> Aftermath {
     any shift in result.shifts { shift.field == field and shift.movement == movement }
   }
 
+  // The river is left where those moves took it.
+  claim result.terrain.river == moved_by(@river, result.shifts)
+
   strikes = @strikes(flood)
   var terrain = self, shifts = List<Shift>()
   for at, strike in strikes {
@@ -239,7 +243,7 @@ pub fn Terrain.flooded(self, flood: Flood) -> Aftermath {
 
     invariant shifts.is_empty()
       == every earlier in strikes[..at] { not @is_worn_through(earlier.field, strikes) }
-    invariant if shifts.is_empty() { terrain.river == @river }
+    invariant terrain.river == moved_by(@river, shifts)
     invariant if shifts.first() is some(shift) {
       strikes.first_where(other => @is_worn_through(other.field, strikes)) is some(first)
         and shift.comes_of(first)
@@ -287,6 +291,14 @@ pub spec fn Terrain.is_worn_through(self, field: Field, strikes: [Strike]) -> Bo
 
 spec fn Shift.comes_of(self, strike: Strike) -> Bool {
   @field == strike.field and @facing == strike.facing
+}
+
+// The river once it has broken through each shift's field in turn.
+spec fn moved_by(river: River, shifts: [Shift]) -> River {
+  shift = shifts.last() else return river
+  before = moved_by(river, shifts[..shifts.size - 1])
+  if shift.field.is_rim() or not before.runs_beside(shift.field) { return before }
+  before.after_breaking(shift.field)
 }
 
 // Whether each shift comes of a later strike than the shift before it does.
