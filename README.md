@@ -66,6 +66,8 @@ Type `rules` for the treaty, and `help` for the commands. With `--seed 7`, try t
 - No season is played with an order that isn't allowed, whether it's yours or the computer's. Each
   estate pays for its own, at the same price.
 - The computer chooses from the game as the season began, so its order can't depend on yours.
+- A projection plays the real rules, a flood at a time, with the order in its first season and no
+  orders after that.
 - At its foresight, no order on its list scores better than the one it takes, and it acts only if
   that beats waiting. The scoring, and that the list leaves no order out, are only tested.
 

@@ -24,8 +24,26 @@ pub fn project(game: Game, estate: Estate, order: Order?, foresight: Foresight) 
   proved require game.allows(estate, order)
   claim result.size == min(foresight, game.seasons_left())
 
+  // The projection is the real game, with this order in its first season and none after that.
+  claim if result.first() is some(first) {
+    first.game == game.after(
+      if estate == :north { Orders { north: order } } else { Orders { south: order } }
+    )
+  }
+
+  claim every ahead in 1..result.size {
+    if result[ahead - 1].game.after(Orders {}) returns next { result[ahead].game == next }
+  }
+
   var future = copy game, outcomes = List<Outcome>()
   for ahead in 0..min(foresight, game.seasons_left()) {
+    // The future so far is the last outcome's game.
+    invariant outcomes.size == ahead
+    invariant future == if ahead == 0 { game } else { outcomes[ahead - 1].game }
+    invariant every done in 1..ahead {
+      if outcomes[done - 1].game.after(Orders {}) returns next { outcomes[done].game == next }
+    }
+
     shifts = future.play_season(if ahead == 0 { Orders.only(estate, order) } else { Orders {} })
     outcomes.push(Outcome { game: future, shifts })
   }
