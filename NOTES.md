@@ -5,6 +5,14 @@
   it goes to whoever owns the field facing it across the water, so that nothing changes hands where
   one estate holds both banks.
 - SPEC.md doesn't say what a stranded field is worth. Here it counts in full, but can't be worked.
+- Should a neck be judged as the flood begins? Here it's judged when its turn comes to give way. So
+  if the river moves upstream of it first, it may no longer be a neck, and then it creeps and is lost
+  though it was dug to force a cutoff (`--seed 194`: wait four times, then `dig D5`). The alternative
+  is to spare such a field until the next flood.
+- Should the player see as many floods as the computer? With `--foresight` above 6, it plans by
+  floods that the prompt doesn't show yet. The alternative is to show that many, or all of them.
+- Should a ditch ever add strength? Here it always leaves 1, as src/rules.txt says, even in a spared
+  field that had 0. Only the printed strength differs, since any strike wears through both.
 
 ## Rules that must always hold
 1. The river is one connected course from source to mouth, and never touches itself.
@@ -21,10 +29,13 @@ src/rules.txt has the rules that the player is told. These are the rest.
 - The outermost fields are rock. They count, but never wear and can't be worked.
 - A wall needs a riverbank. Clearing and digging don't. A field takes one wall or ditch, which lasts
   until the field gives way.
-- A field that gives way, even as a neck, becomes bare silt. Wear never heals, and trees don't regrow.
+- Trees halve each stretch's wear once, however many stand beside it, and the half is rounded up.
+- A field is a neck if the river leaves it and comes back, even to one corner. Such a neck may stay on
+  its own bank after the cutoff.
+- A field that gives way, even as a neck, becomes bare silt. Wear doesn't heal with time, and trees
+  don't regrow.
 - Worn fields give way from source to mouth, each at most once in a flood. One that's spared because
-  the water has already moved keeps a strength of 0, and goes when it's next struck. A ditch raises
-  that to 1, which any strike still wears through.
+  the water has already moved keeps a strength of 0, and any later strike wears it through.
 - If several stretches strike a field, the one furthest upstream that still flows decides which
   field faced it.
 - The size of every flood is fixed by the seed. The prompt shows the next six.
@@ -32,6 +43,8 @@ src/rules.txt has the rules that the player is told. These are the rest.
   The player's always look four floods ahead.
 - The computer waits unless an order looks better. Of equally good orders, it takes the one nearest
   its own rim, and then the one furthest west.
+- Until the last season the computer values timber as well as land, and may clear trees where another
+  work would save or gain a field. Hints do the same.
 - A new valley is the one of 20 drawn that would end most evenly with no works.
 - A refused order or a mistyped line costs no season. The end of the input quits, and nothing is saved.
 - A forecast's map marks the gains and losses from now to its last flood. On that map and `changes`,

@@ -1,5 +1,6 @@
-// The computer's choice of works. It's given only the game as both estates see it, so it can't know
-// its rival's order.
+// The computer's choice of works. It's given only the game as the season began, so it can't know
+// its rival's order. It reads the almanac as far as its foresight, which may be further than a
+// player can.
 import ./game { Game, Orders, season_count }
 import ./terrain { Order, Shift }
 import ./treaty { Estate }

@@ -8,7 +8,7 @@ pub const starting_timber = 4
 
 pub type SeasonsPlayed = Int where 0 <= it <= season_count
 
-// The almanac gives each season's flood, and both estates can read it.
+// The almanac gives each season's flood. A player is shown only the next few.
 pub type Game {
   pub readonly terrain: Terrain,
   pub readonly deeds: Deeds,

@@ -132,6 +132,16 @@ test "a ditch breaches a neck" {
   expect aftermath.shifts.map(shift => shift.movement) == [:cutoff]
 }
 
+// NOTES.md asks the owner about this.
+test "a neck creeps if its loop has gone earlier in the same flood" {
+  terrain = bare_terrain("ENEENESSEEEEEEEEEEEEEE", :clay).worked(order_to(:dig, "D5"))
+  expect terrain.flooded(:low).shifts.map(shift => (shift.movement, "{shift.field}"))
+    == [(:cutoff, "D5")]
+
+  shifts = terrain.worked(order_to(:dig, "D4")).flooded(:low).shifts
+  expect shifts.map(shift => (shift.movement, "{shift.field}")) == [(:creep, "D4"), (:creep, "D5")]
+}
+
 test "a ditch away from the river waits for it" {
   terrain = bare_terrain(straight).worked(order_to(:dig, "F3"))
   expect terrain.flooded(:great).terrain == terrain
