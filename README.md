@@ -30,20 +30,21 @@ Type `rules` for the treaty, and `help` for the commands. With `--seed 7`, try t
     banks                     (what the next flood will wear)
     forecast reinforce L7     (four floods ahead, if you built a wall there)
     reinforce L7              (build it, which ends the season)
-    changes                   (every gain and loss so far)
+    changes                   (every field that has changed hands so far)
 
 ## What's proved
 
 **The river**
 - It's always one connected course from source to mouth, and never touches itself.
-- No flood can crash the game, whatever shape the river has. Elsewhere, the proofs only cover calls
-  that return.
+- Working out a flood's wear and moves can't crash, whatever shape the river has. Elsewhere, as in
+  the rest of a season and its report, the proofs only cover calls that return.
 - A move counts as creep exactly when the only river that it dries up touched that one field. A
   flood reports every move as the creep or cutoff that it was, and leaves the river where those moves
   took it. Which bank a field ends up on is only tested.
 
 **The land**
 - Every field has exactly one owner, so the two estates' counts always add up to the whole valley.
+  Which count is whose, and so who wins, is only tested.
 - A cutoff changes no owner. A field changes hands only if it crept, and only if it was on the
   riverbank, wasn't rock, and was worn through by that flood.
 - A field that creeps goes to the owner of the field that faced it, provided that one didn't creep
@@ -64,7 +65,7 @@ Type `rules` for the treaty, and `help` for the commands. With `--seed 7`, try t
 - An order is allowed exactly when the field is yours, on your own bank and not rock, it suits the
   work, and you have the timber. Finding which bank a field is on is only tested.
 - No season is played with an order that isn't allowed, whether it's yours or the computer's. Each
-  estate pays for its own, at the same price.
+  estate pays 2 timber for its own wall or 1 for its ditch, and gets 3 for clearing.
 - The computer chooses from the game as the season began, so its order can't depend on yours.
 - A projection plays the real rules, a flood at a time, with the order in its first season and no
   orders after that.
