@@ -73,10 +73,9 @@ Type `rules` for the treaty, and `help` for the commands. With `--seed 7`, try t
   that beats waiting. The scoring, and that the list leaves no order out, are only tested.
 
 **Maps**
-- A field is marked exactly when it changed hands in a flood that the map covers: + or - if that came
-  to a gain or a loss, and ± if it came back. It has a ! exactly when the map is told that it's
-  about to give way. Choosing those floods and fields, and putting each field in its place on the
-  map, are only tested.
+- A field has a +, - or ± exactly when it changed hands in a flood that the map covers: + or - if
+  that came to a gain or a loss, and ± if it came back. No other mark hides a !.
+  Choosing those floods, and putting each field in its place on the map, are only tested.
 
 ## What's only tested
 

@@ -87,6 +87,8 @@ pub fn choose(game: Game, estate: Estate, foresight: Foresight) -> Order? {
   orders = game.allowed_orders(estate)
   for at, order in orders {
     invariant best_outlook == outlook(game, estate, best, foresight)
+
+    // No order that has been tried beats the best.
     invariant every tried in orders[..at] {
       outlook(game, estate, tried, foresight) <= best_outlook
     }
