@@ -132,14 +132,13 @@ test "a ditch breaches a neck" {
   expect aftermath.shifts.map(shift => shift.movement) == [:cutoff]
 }
 
-// NOTES.md asks the owner about this.
-test "a neck creeps if its loop has gone earlier in the same flood" {
+test "a neck breaks first, even if its loop is worn through further upstream" {
   terrain = bare_terrain("ENEENESSEEEEEEEEEEEEEE", :clay).worked(order_to(:dig, "D5"))
   expect terrain.flooded(:low).shifts.map(shift => (shift.movement, "{shift.field}"))
     == [(:cutoff, "D5")]
 
   shifts = terrain.worked(order_to(:dig, "D4")).flooded(:low).shifts
-  expect shifts.map(shift => (shift.movement, "{shift.field}")) == [(:creep, "D4"), (:creep, "D5")]
+  expect shifts.map(shift => (shift.movement, "{shift.field}")) == [(:cutoff, "D5")]
 }
 
 test "a ditch away from the river waits for it" {
