@@ -143,12 +143,14 @@ pub fn Game.play_season(edit self, orders: Orders) -> List<Shift> {
       or any shift in result { shift.movement == :creep and shift.field == field }
   }
 
-  // Whatever the shifts say, nobody loses rock, or a field that the water didn't wear through.
+  // Whatever the shifts say, nobody loses rock, a neck on the map that they gave their order by, or
+  // a field that the water didn't wear through.
   spec with_works = before.terrain.worked(orders.north).worked(orders.south)
   claim every field: Field {
     if @deeds.owner(field) != before.deeds.owner(field) {
       not field.is_rim()
         and before.terrain.river.runs_beside(field)
+        and not before.terrain.river.has_neck_at(field)
         and with_works.is_worn_through(field, with_works.strikes(flood))
     }
   }

@@ -2,7 +2,7 @@
 // shares only River.break_through with the game. Keep it so, or one slip would change both.
 import random { Rng }
 import ./grid { Corner, Field, all_fields }
-import ./river { Heading, Stretch }
+import ./river { Heading, River, Stretch }
 import ./samples { bare_terrain, bend, oxbow, straight }
 import ./terrain { Aftermath, Earthwork, Flood, Ground, Shift, Soil, Strike, Terrain }
 
@@ -79,6 +79,13 @@ fn plain_strikes(terrain: Terrain, flood: Flood) -> List<Strike> {
   }
 
   strikes
+}
+
+// A field is a neck if the river comes to it more than once.
+pub fn is_visited_twice(river: River, field: Field) -> Bool {
+  river.stretches().count(stretch => {
+    field.has_corner(stretch.to) and not field.has_corner(stretch.from)
+  }) > 1
 }
 
 fn plain_flooded(before: Terrain, flood: Flood) -> Aftermath {

@@ -112,6 +112,21 @@ pub fn River.bank_of(self, field: Field) -> Bank {
   if crossings % 2 == 0 { :north } else { :south }
 }
 
+pub fn River.has_neck_at(self, field: Field) -> Bool {
+  claim never panics
+
+  // A field is a neck if the river leaves it and comes back, even to one corner.
+  claim result == any away in 0..@course.size {
+    not field.has_corner(@course[away])
+      and (any before in 0..away { field.has_corner(@course[before]) })
+      and (any after in away + 1..@course.size { field.has_corner(@course[after]) })
+  }
+
+  first = @course.find_where(corner => field.has_corner(corner)) else return false
+  last = @course.find_last_where(corner => field.has_corner(corner)) else return false
+  @course[first..last].any(corner => not field.has_corner(corner))
+}
+
 pub type Movement = creep | cutoff
 
 // Moves the river when a field on its bank gives way. If the river touches the field in one place,
@@ -121,6 +136,8 @@ pub fn River.break_through(edit self, field: Field) -> Movement {
   require not field.is_rim()
   require @runs_beside(field)
   claim never panics
+
+  claim (result == :cutoff) == (old self).has_neck_at(field)
 
   // Creep leaves the rest of the river where it was. Anything more is a cutoff.
   claim (result == :creep)
@@ -138,7 +155,7 @@ pub fn River.break_through(edit self, field: Field) -> Movement {
 
   first = @course.find_where(corner => field.has_corner(corner)) else panic("it's on the bank")
   last = @course.find_last_where(corner => field.has_corner(corner)) else panic("it's on the bank")
-  is_neck = @course[first..last].any(corner => not field.has_corner(corner))
+  is_neck = @has_neck_at(field)
   channel = if is_neck { @shortcut(first, last) } else { @detour(field, first, last) }
   @reroute(first, last, channel)
   if is_neck { :cutoff } else { :creep }

@@ -199,6 +199,11 @@ pub fn Terrain.flooded(self, flood: Flood) -> Aftermath {
     every earlier in 0..later { result.shifts[earlier].field != result.shifts[later].field }
   }
 
+  // A field that's a neck as the flood begins never creeps in it.
+  claim every shift in result.shifts {
+    if @river.has_neck_at(shift.field) { shift.movement == :cutoff }
+  }
+
   // Each shift comes of a strike, and they come in the strikes' order.
   claim every shift in result.shifts {
     any strike in struck { shift.comes_of(strike) }

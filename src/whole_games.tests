@@ -4,6 +4,7 @@ import random { Rng }
 import ./computer
 import ./game { Game, Orders }
 import ./grid { Field, all_fields, height }
+import ./plain_flood { is_visited_twice }
 import ./river { Heading, River }
 import ./survey
 import ./terrain { Ground, Order, Terrain }
@@ -103,6 +104,24 @@ test "the river is the border until the first cutoff, and only creep moves the b
   }
 
   expect cutoff_count >= 20
+}
+
+test "a neck on the map never changes hands in the coming flood" {
+  var breached_count = 0
+  for seed in 0..40 {
+    var game = survey.new_game(seed), rng = random.new(seed)
+    while not game.is_over() {
+      before = game
+      shifts = game.play_season(random_orders(game, edit rng))
+      for field in all_fields {
+        if not is_visited_twice(before.terrain.river, field) { continue }
+        expect game.deeds.owner(field) == before.deeds.owner(field)
+        if shifts.any(shift => shift.field == field) { breached_count += 1 }
+      }
+    }
+  }
+
+  expect breached_count >= 20
 }
 
 // This doesn't rely on what the code calls a creep or a cutoff.
