@@ -5,10 +5,6 @@
   it goes to whoever owns the field facing it across the water, so that nothing changes hands where
   one estate holds both banks.
 - SPEC.md doesn't say what a stranded field is worth. Here it counts in full, but can't be worked.
-- Should a neck be judged as the flood begins? Here it's judged when its turn comes to give way. So
-  if the river moves upstream of it first, it may no longer be a neck, and then it creeps and is lost
-  though it was dug to force a cutoff (`--seed 194`: wait four times, then `dig D5`). The alternative
-  is to spare such a field until the next flood.
 - Should the player see as many floods as the computer? With `--foresight` above 6, it plans by
   floods that the prompt doesn't show yet. The alternative is to show that many, or all of them.
 - Should a ditch ever add strength? Here it always leaves 1, as src/rules.txt says, even in a spared
@@ -22,6 +18,8 @@
 5. The computer gives only orders that I could give in its place, and never sees mine first. It
    plays the two banks alike.
 6. The maps show every field that I gain or lose, and mark no other as gained or lost.
+7. A field that's a neck on the map when I give my order never creeps in the coming flood, so it
+   can't change hands in it.
 
 ## Other rules
 src/rules.txt has the rules that the player is told. These are the rest.
@@ -34,10 +32,15 @@ src/rules.txt has the rules that the player is told. These are the rest.
   its own bank after the cutoff.
 - A field that gives way, even as a neck, becomes bare silt. Wear doesn't heal with time, and trees
   don't regrow.
-- Worn fields give way from source to mouth, each at most once in a flood. One that's spared because
-  the water has already moved keeps a strength of 0, and any later strike wears it through.
-- If several stretches strike a field, the one furthest upstream that still flows decides which
-  field faced it.
+- A flood wears all of the banks at once. Of the fields that are worn through, those that were necks
+  as it began take their turns first, and then the others. Each group goes from source to mouth, by
+  the stretches that strike them, and a field gives way at most once in a flood.
+- A field is spared if all of the water that struck it has already moved, and so is a neck that an
+  earlier cutoff has left no longer one, even if creep then makes it one again. It keeps its owner,
+  soil, trees and works, with a strength of 0, and any strike in a later flood wears it through.
+- A field that only becomes a neck during a flood gives way as a cutoff, in its ordinary turn.
+- If several stretches strike a field, the one furthest upstream that still flows decides when its
+  turn comes, and which field faced it.
 - The size of every flood is fixed by the seed. The prompt shows the next six.
 - The computer's projections, and the player's forecasts and hints, suppose that nobody else acts.
   The player's always look four floods ahead.

@@ -47,15 +47,18 @@ Type `rules` for the treaty, and `help` for the commands. With `--seed 7`, try t
   Which count is whose, and so who wins, is only tested.
 - A cutoff changes no owner. A field changes hands only if it crept, and only if it was on the
   riverbank, wasn't rock, and was worn through by that flood.
+- A field that's a neck as the season begins never creeps in that season's flood, and keeps its
+  owner. A neck is any field that the river leaves and comes back to.
 - A field that creeps goes to the owner of the field that faced it, provided that one didn't creep
   in the same flood. Random games test the rule without that proviso.
 
 **Floods and works**
 - A field that stands loses the wear of every stretch that strikes it, down to 0, and is otherwise
   unchanged. Which bank a stretch strikes, and how hard, are only tested.
-- Fields give way from source to mouth, each at most once in a flood, and become bare silt. The
-  first that's struck and worn through always goes. Which later ones are spared, and which of
-  several stretches decides the facing field, are only tested.
+- Necks give way first and then the other fields, each group from source to mouth. A field goes at
+  most once in a flood, and becomes bare silt. Of those that are struck and worn through, the first
+  in that order always goes. Which later ones are spared, and which of several stretches decides the
+  facing field, are only tested.
 - A wall adds 20 to what's left of a field's strength, a ditch leaves 1, and clearing only fells
   trees. None of them changes another field.
 - A season's erosion depends on the terrain, the works and the flood, and not on who owns what. Two

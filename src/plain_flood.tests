@@ -98,8 +98,13 @@ fn plain_flooded(before: Terrain, flood: Flood) -> Aftermath {
     if remaining <= 0 { worn_through.push(field) }
   }
 
-  for strike in strikes {
-    if worn_through.has(strike.field) and terrain.river.stretches().has(strike.stretch) {
+  for is_for_necks in [true, false] {
+    for strike in strikes {
+      if is_visited_twice(before.river, strike.field) != is_for_necks { continue }
+      if not worn_through.has(strike.field) { continue }
+      if not terrain.river.stretches().has(strike.stretch) { continue }
+      if is_for_necks and not is_visited_twice(terrain.river, strike.field) { continue }
+
       worn_through.retain(field => field != strike.field)
       movement = terrain.river.break_through(strike.field)
       shifts.push(Shift { movement, field: strike.field, facing: strike.facing })
@@ -142,7 +147,7 @@ test "a flood agrees with the plain one" (seed: u32, floods: [Flood; 8]) {
 }
 
 test "rough terrain reaches the rare cases" {
-  var struck_twice = 0, spared = 0, several_cutoffs = 0
+  var struck_twice = 0, spared = 0, several_cutoffs = 0, spared_necks = 0, new_necks = 0
   for seed in 0..100 {
     var rng = random.new(seed)
     terrain = rough_terrain(edit rng)
@@ -151,7 +156,14 @@ test "rough terrain reaches the rare cases" {
     if Set.of(struck).size < struck.size { struck_twice += 1 }
     if struck.any(field => after.terrain.ground(field).strength == 0) { spared += 1 }
     if after.shifts.count(shift => shift.movement == :cutoff) > 1 { several_cutoffs += 1 }
+
+    necks = struck.filter(field => is_visited_twice(terrain.river, field))
+    if necks.any(field => after.terrain.ground(field).strength == 0) { spared_necks += 1 }
+    if after.shifts.any(shift => shift.movement == :cutoff and not necks.has(shift.field)) {
+      new_necks += 1
+    }
   }
 
   expect struck_twice >= 10 and spared >= 10 and several_cutoffs >= 10
+  expect spared_necks >= 5 and new_necks >= 10
 }

@@ -6,6 +6,8 @@ The treaty
   CUTOFF: if that field is the neck of a loop, the river takes the short way,
   and no field changes hands. The loop's fields are stranded across the water.
   They still count, but they can't be worked.
+  Necks break first, before any field creeps. A field that's a neck when you
+  give your order can't creep in that flood, so it can't change hands.
 The river
   It flows from west to east, and each bend wears at its outer bank. A high
   flood wears twice as much as a low one, and a great flood three times.

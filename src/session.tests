@@ -329,6 +329,10 @@ test "the past is retold in order, each season with its own map" {
   expect session.respond("changes").has("South gains H3.")
 }
 
+test "the rules say that necks break first" {
+  expect on_straight_river().respond("rules").any(line => line.contains("Necks break first"))
+}
+
 test "the rules and the help give the numbers that the game uses" {
   expect rules.contains("after {season_count} seasons")
   expect rules.contains("Silt can take {Soil.silt.strength} wear")

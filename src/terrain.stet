@@ -173,8 +173,9 @@ pub fn Terrain.strikes(self, flood: Flood) -> List<Strike> {
   strikes
 }
 
-// The flood wears all of the banks at once. Then the fields that are worn through give way, from
-// source to mouth, unless the water that struck them has already moved.
+// The flood wears all of the banks at once. Then the fields that are worn through take their turns
+// to give way, necks first. A field is spared if the water that struck it has already moved, and so
+// is a neck that's no longer one.
 pub fn Terrain.flooded(self, flood: Flood) -> Aftermath {
   spec struck = @strikes(flood)
 
@@ -204,15 +205,19 @@ pub fn Terrain.flooded(self, flood: Flood) -> Aftermath {
     if @river.has_neck_at(shift.field) { shift.movement == :cutoff }
   }
 
-  // Each shift comes of a strike, and they come in the strikes' order.
+  // Each shift comes of a strike.
   claim every shift in result.shifts {
     any strike in struck { shift.comes_of(strike) }
   }
 
-  claim are_in_order(result.shifts, struck)
+  // The necks go first and then the other fields, each in the order of their strikes.
+  spec breaching = struck.filter(strike => @is_worn_through(strike.field, struck))
+  spec in_turn = breaching.filter(strike => @river.has_neck_at(strike.field))
+    + breaching.filter(strike => not @river.has_neck_at(strike.field))
+  claim are_in_order(result.shifts, in_turn)
 
-  // The first field that's struck and worn through always goes. Without one, the river stays put.
-  claim if struck.first_where(strike => @is_worn_through(strike.field, struck)) is some(first) {
+  // The field whose turn is first always goes. Without one, the river stays put.
+  claim if in_turn.first() is some(first) {
     result.shifts.size > 0 and result.shifts[0].comes_of(first)
   } else {
     result.shifts.is_empty() and result.terrain.river == @river
@@ -239,25 +244,43 @@ pub fn Terrain.flooded(self, flood: Flood) -> Aftermath {
   }
 
   spec worn = terrain
-  for at, strike in strikes {
-    // The shifts so far come of the strikes so far.
-    invariant are_in_order(shifts, strikes[..at])
+  breaches = strikes.filter(strike => terrain.ground(strike.field).strength == 0)
+  turns = breaches.filter(strike => @river.has_neck_at(strike.field))
+    + breaches.filter(strike => not @river.has_neck_at(strike.field))
+
+  // These are the turns that the claims name, since a field is worn through when it has 0 left.
+  proof filter_same(
+    strikes,
+    strike => terrain.ground(strike.field).strength == 0,
+    strike => @is_worn_through(strike.field, struck),
+  )
+  prove breaches == breaching and turns == in_turn
+  prove every strike in turns {
+    strikes.has(strike) and worn.ground(strike.field).strength == 0
+  }
+
+  for at, strike in turns {
+    // The shifts so far come of the turns so far.
+    invariant are_in_order(shifts, turns[..at])
     invariant every field: Field {
       shifts.any(shift => shift.field == field) or terrain.ground(field) == worn.ground(field)
     }
 
-    invariant shifts.is_empty()
-      == every earlier in strikes[..at] { not @is_worn_through(earlier.field, strikes) }
+    invariant shifts.is_empty() == (at == 0)
     invariant terrain.river == moved_by(@river, shifts)
-    invariant if shifts.first() is some(shift) {
-      strikes.first_where(other => @is_worn_through(other.field, strikes)) is some(first)
-        and shift.comes_of(first)
+    invariant if shifts.first() is some(shift) { shift.comes_of(turns[0]) }
+
+    // Nothing can spare the first field, since the river hasn't moved yet.
+    prove if at == 0 {
+      terrain.river == @river and @river.flows_along(strike.stretch)
     }
 
     field = strike.field
     if terrain.ground(field).strength > 0 or not terrain.river.flows_along(strike.stretch) {
       continue
     }
+
+    if @river.has_neck_at(field) and not terrain.river.has_neck_at(field) { continue }
 
     // allow(slow-guard): only a few fields give way in a flood.
     movement = terrain.river.break_through(field)

@@ -62,11 +62,11 @@ test "a field that two stretches strike takes the wear of both" {
   expect terrain.flooded(:low).shifts.map(shift => shift.field) == [neck]
 }
 
-test "fields give way from source to mouth" {
+test "necks give way first, and then the other fields from source to mouth" {
   var terrain = bare_terrain(oxbow)
   for name in ["I6", "G5", "E6"] { terrain.named(name).strength = 1 }
   expect terrain.flooded(:low).shifts.map(shift => "{shift.field} faced {shift.facing}")
-    == ["E6 faced E5", "G5 faced F5", "I6 faced I5"]
+    == ["G5 faced F5", "E6 faced E5", "I6 faced I5"]
 }
 
 test "a cutoff spares the banks of the loop that it drains" {
@@ -139,6 +139,42 @@ test "a neck breaks first, even if its loop is worn through further upstream" {
 
   shifts = terrain.worked(order_to(:dig, "D4")).flooded(:low).shifts
   expect shifts.map(shift => (shift.movement, "{shift.field}")) == [(:cutoff, "D5")]
+}
+
+fn dug_at(letters: Str, names: [Str]) -> Terrain {
+  var terrain = bare_terrain(letters, :clay)
+  for name in names { terrain = terrain.worked(order_to(:dig, name)) }
+  terrain
+}
+
+fn Aftermath.moves(self) -> List<Text> { @shifts.map(shift => "{shift.movement} at {shift.field}") }
+
+test "a neck is spared if an earlier cutoff has taken the water that struck it" {
+  var terrain = dug_at("ENNESSSENEEESESESENNEEESENENEEEE", ["C5"])
+  terrain.named("B6") = Ground { soil: :sand, is_wooded: true, strength: 1 }
+  aftermath = terrain.flooded(:low)
+  neck = field_named("B6")
+  expect terrain.river.has_neck_at(neck) and aftermath.terrain.river.has_neck_at(neck)
+  expect aftermath.moves() == ["cutoff at C5"]
+  expect aftermath.terrain.ground(neck) == Ground { soil: :sand, is_wooded: true, strength: 0 }
+}
+
+test "a neck still breaks if an earlier cutoff has taken only some of the water that struck it" {
+  var terrain = dug_at("EEEEESENEEEEESEEEENNNESSSSENNE", ["Q6"])
+  terrain.named("P6").strength = 1
+  aftermath = terrain.flooded(:low)
+  strikes = terrain.strikes(:low).filter(strike => strike.field == field_named("Q6"))
+  expect aftermath.moves() == ["cutoff at P6", "cutoff at Q6"]
+  expect aftermath.shifts[1].facing == strikes[1].facing
+}
+
+test "a neck that was spared gets no second turn, even if creep makes it a neck again" {
+  terrain = dug_at("EENEESENESEENWNEESSEEEEESEENEE", ["G4", "I4", "I3"])
+  aftermath = terrain.flooded(:low)
+  neck = field_named("I4")
+  expect terrain.river.has_neck_at(neck) and aftermath.terrain.river.has_neck_at(neck)
+  expect aftermath.moves() == ["cutoff at G4", "creep at I3"]
+  expect aftermath.terrain.ground(neck).strength == 0
 }
 
 test "a ditch away from the river waits for it" {
