@@ -1,14 +1,8 @@
 # Notes
 
 ## Open questions
-- SPEC.md doesn't say who gains a field that creeps where the river is no longer the border. Here
-  it goes to whoever owns the field facing it across the water, so that nothing changes hands where
-  one estate holds both banks.
-- SPEC.md doesn't say what a stranded field is worth. Here it counts in full, but can't be worked.
 - Should the player see as many floods as the computer? With `--foresight` above 6, it plans by
   floods that the prompt doesn't show yet. The alternative is to show that many, or all of them.
-- Should a ditch ever add strength? Here it always leaves 1, as src/rules.txt says, even in a spared
-  field that had 0. Only the printed strength differs, since any strike wears through both.
 
 ## Rules that must always hold
 1. The river is one connected course from source to mouth, and never touches itself.
@@ -24,9 +18,13 @@
 ## Other rules
 src/rules.txt has the rules that the player is told. These are the rest.
 - Each estate starts with 90 fields and 4 timber. Equal counts at the end are a draw.
+- A field that creeps goes to the owner of the field that faced it, even where that changes nothing,
+  as when one estate holds both banks.
+- A stranded field counts in full, and can't be worked.
 - The outermost fields are rock. They count, but never wear and can't be worked.
 - A wall needs a riverbank. Clearing and digging don't. A field takes one wall or ditch, which lasts
   until the field gives way.
+- A ditch always leaves a strength of 1, even in a spared field that had 0.
 - Trees halve each stretch's wear once, however many stand beside it, and the half is rounded up.
 - A field is a neck if the river leaves it and comes back, even to one corner. Such a neck may stay on
   its own bank after the cutoff.
