@@ -63,6 +63,32 @@ test "the options reach the game, and the foresight is 4 unless it's given" with
   })
 }
 
+// Returns each prompt's list of floods.
+fn floods_to_come(options: Str, input: Str = "") -> List<Text> {
+  shown = run_command("--seed 194 {options}", input: input).stdout
+  shown.lines().filter_map(line => line.strip_prefix("Floods to come: ").map(rest => copy rest))
+}
+
+test "the prompt shows as many floods as the computer sees" with scenarios {
+  with_tool(() => {
+    all_sixteen =
+      "low, great, high, low, high, high, high, low, high, low, high, low, low, low, low, high."
+    expect floods_to_come("--foresight 16", input: "map\n") == [all_sixteen, all_sixteen]
+
+    prompts = floods_to_come("--foresight 7", input: "wait\n".repeat(9))
+    expect prompts[0] == "low, great, high, low, high, high, high, ..."
+    expect prompts[8] == "high, low, high, low, low, low, low, ..."
+    expect prompts[9] == "low, high, low, low, low, low, high."
+  })
+}
+
+test "the prompt shows six floods if the computer sees no more" with scenarios {
+  with_tool(() => {
+    expect floods_to_come(each("--foresight 1", "", "--foresight 4", "--foresight 6"))
+      == ["low, great, high, low, high, high, ..."]
+  })
+}
+
 test "a new valley can be played again by the seed in its title" with scenarios {
   with_tool(() => {
     openings = List.filled_by(3, _ => run_command("").stdout)
