@@ -73,7 +73,9 @@ Type `rules` for the treaty, and `help` for the commands. With `--seed 7`, try t
 - A projection plays the real rules, a flood at a time, with the order in its first season and no
   orders after that.
 - At its foresight, no order on its list scores better than the one it takes, and it acts only if
-  that beats waiting. The scoring, and that the list leaves no order out, are only tested.
+  that beats waiting. Of equals, it takes the first. The scoring, and that the list leaves no order
+  out, are only tested.
+- The computer's order doesn't depend on any flood beyond its foresight.
 
 **Maps**
 - A field has a +, - or ± exactly when it changed hands in a flood that the map covers: + or - if

@@ -1,6 +1,8 @@
 // The computer's choice of works. It's given only the game as the season began, so it can't know
 // its rival's order. It reads the almanac as far as its foresight, which may be further than a
 // player can.
+part proofs/foresight
+
 import ./game { Game, Orders, season_count }
 import ./terrain { Order, Shift }
 import ./treaty { Estate }
@@ -26,14 +28,14 @@ pub fn project(game: Game, estate: Estate, order: Order?, foresight: Foresight) 
   claim result.size == min(foresight, game.seasons_left())
 
   // The projection is the real game, with this order in its first season and none after that.
+  spec opening = if estate == :north { Orders { north: order } } else { Orders { south: order } }
   claim if result.first() is some(first) {
-    first.game == game.after(
-      if estate == :north { Orders { north: order } } else { Orders { south: order } }
-    )
+    game.after(opening) returns _ and first.game == game.after(opening)
   }
 
   claim every ahead in 1..result.size {
-    if result[ahead - 1].game.after(Orders {}) returns next { result[ahead].game == next }
+    result[ahead - 1].game.after(Orders {}) returns _
+      and result[ahead].game == result[ahead - 1].game.after(Orders {})
   }
 
   var future = copy game, outcomes = List<Outcome>()
@@ -42,7 +44,8 @@ pub fn project(game: Game, estate: Estate, order: Order?, foresight: Foresight) 
     invariant outcomes.size == ahead
     invariant future == if ahead == 0 { game } else { outcomes[ahead - 1].game }
     invariant every done in 1..ahead {
-      if outcomes[done - 1].game.after(Orders {}) returns next { outcomes[done].game == next }
+      outcomes[done - 1].game.after(Orders {}) returns _
+        and outcomes[done].game == outcomes[done - 1].game.after(Orders {})
     }
 
     shifts = future.play_season(if ahead == 0 { Orders.only(estate, order) } else { Orders {} })
@@ -67,21 +70,30 @@ fn outlook(game: Game, estate: Estate, order: Order?, foresight: Foresight) -> I
   lasting + passing + timber_points * reserve
 }
 
-// Tries every allowed order, and returns the one with the best outlook, or none to wait. Of equals,
-// it takes the first.
+// Tries every allowed order, and returns the one with the best outlook, or none to wait.
 pub fn choose(game: Game, estate: Estate, foresight: Foresight) -> Order? {
   require not game.is_over()
 
   // The computer is bound by the same rules as a player.
   claim game.allows(estate, result)
 
+  // It works out a score for waiting, and for every order on its list.
+  spec listed = game.allowed_orders(estate)
+  claim outlook(game, estate, none, foresight) returns _
+  claim every order in listed { outlook(game, estate, order, foresight) returns _ }
+
   // No order that it could give looks better, at this foresight, and it acts only to beat waiting.
   spec chosen = outlook(game, estate, result, foresight)
-  claim every order in game.allowed_orders(estate) {
-    outlook(game, estate, order, foresight) <= chosen
-  }
-
+  claim every order in listed { outlook(game, estate, order, foresight) <= chosen }
   claim result is none or chosen > outlook(game, estate, none, foresight)
+
+  // Of equals, it takes the first.
+  claim if result is some(order) {
+    any at in 0..listed.size {
+      listed[at] == order
+        and every earlier in 0..at { outlook(game, estate, listed[earlier], foresight) < chosen }
+    }
+  }
 
   var best: Order? = none, best_outlook = outlook(game, estate, none, foresight)
   orders = game.allowed_orders(estate)
@@ -90,7 +102,17 @@ pub fn choose(game: Game, estate: Estate, foresight: Foresight) -> Order? {
 
     // No order that has been tried beats the best.
     invariant every tried in orders[..at] {
-      outlook(game, estate, tried, foresight) <= best_outlook
+      outlook(game, estate, tried, foresight) returns _
+        and outlook(game, estate, tried, foresight) <= best_outlook
+    }
+
+    // Every order before the best is worse.
+    invariant if best is some(given) {
+      any place in 0..at {
+        orders[place] == given and every earlier in 0..place {
+          outlook(game, estate, orders[earlier], foresight) < best_outlook
+        }
+      }
     }
 
     points = outlook(game, estate, order, foresight)

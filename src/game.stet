@@ -137,6 +137,9 @@ pub fn Game.play_season(edit self, orders: Orders) -> List<Shift> {
   claim @timber(:south) == before.timber(:south) - price_of(orders.south)
   claim @seasons_played == before.seasons_played + 1 and @almanac == before.almanac
 
+  // The new deeds depend on the old ones and the shifts, and on nothing else.
+  claim @deeds == before.deeds.settled(result)
+
   // A field changes hands only by creeping, whatever is cut off in the same flood.
   claim every field: Field {
     @deeds.owner(field) == before.deeds.owner(field)
@@ -169,7 +172,7 @@ pub fn Game.play_season(edit self, orders: Orders) -> List<Shift> {
 
   worked = @terrain.worked(orders.north).worked(orders.south)
   aftermath = worked.flooded(@almanac[@seasons_played])
-  for shift in aftermath.shifts { @deeds.settle(shift) }
+  @deeds = @deeds.settled(aftermath.shifts)
   @terrain = aftermath.terrain
   @seasons_played += 1
   aftermath.shifts
@@ -192,4 +195,12 @@ pub fn Game.after(self, orders: Orders) -> Game {
   var game = self
   _ = game.play_season(orders)
   game
+}
+
+// Whether the games are the same, but for floods that aren't among the next `count`.
+pub spec fn Game.is_alike_for(self, other: Game, count: Int) -> Bool {
+  self == Game { ..other, almanac: @almanac }
+    and every season in @seasons_played..min(@seasons_played + count, season_count) {
+      @almanac[season] == other.almanac[season]
+    }
 }

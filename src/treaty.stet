@@ -50,6 +50,13 @@ pub fn Deeds.settle(edit self, shift: Shift) {
   }
 }
 
+// Returns the deeds once each of a flood's shifts has been settled in turn.
+pub fn Deeds.settled(self, shifts: [Shift]) -> Deeds {
+  var deeds = self
+  for shift in shifts { deeds.settle(shift) }
+  deeds
+}
+
 // Whether the river lies between the field and its owner's own bank.
 pub fn Deeds.is_stranded(self, field: Field, river: River) -> Bool {
   river.bank_of(field) != @owner(field).home
