@@ -262,6 +262,14 @@ pub fn Terrain.flooded(self, flood: Flood) -> Aftermath {
   for at, strike in turns {
     // The shifts so far come of the turns so far.
     invariant are_in_order(shifts, turns[..at])
+
+    // So each comes of a strike, on a field that's worn through.
+    invariant every shift in shifts {
+      @is_worn_through(shift.field, strikes)
+        and terrain.ground(shift.field) == Ground.new(:silt)
+        and any other in strikes { shift.comes_of(other) }
+    }
+
     invariant every field: Field {
       shifts.any(shift => shift.field == field) or terrain.ground(field) == worn.ground(field)
     }
@@ -270,10 +278,13 @@ pub fn Terrain.flooded(self, flood: Flood) -> Aftermath {
     invariant terrain.river == moved_by(@river, shifts)
     invariant if shifts.first() is some(shift) { shift.comes_of(turns[0]) }
 
-    // Nothing can spare the first field, since the river hasn't moved yet.
+    // Nothing can spare the first field, since nothing has moved yet.
+    prove @river.flows_along(strike.stretch)
     prove if at == 0 {
-      terrain.river == @river and @river.flows_along(strike.stretch)
+      terrain.river == @river and terrain.ground(strike.field).strength == 0
     }
+
+    prove if at == 0 { terrain.river.flows_along(strike.stretch) }
 
     field = strike.field
     if terrain.ground(field).strength > 0 or not terrain.river.flows_along(strike.stretch) {
