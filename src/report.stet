@@ -5,8 +5,6 @@ import ./grid { Field, all_fields }
 import ./terrain { Ground, Order, Shift }
 import ./treaty { Deeds, Estate }
 
-const floods_shown = 6
-
 pub fn list_fields(fields: [Field]) -> Text { fields.map(field => "{field}").join(" ") }
 
 pub fn standing(game: Game) -> Text {
@@ -17,7 +15,7 @@ pub fn standing(game: Game) -> Text {
     .join(" ")
 }
 
-pub fn coming_floods(game: Game) -> Text {
+pub fn coming_floods(game: Game, floods_shown: Size) -> Text {
   floods = game.almanac[game.seasons_played..]
   names = floods.first_items(floods_shown).map(flood => flood.name).join(", ")
   "Floods to come: {names}{if floods.size > floods_shown { ", ..." } else { "." }}"

@@ -58,16 +58,16 @@ test "each season names its own flood, and the ones after it" {
   almanac[1] = :great
   almanac[2] = :high
   var game = Game.new(bare_terrain(straight), almanac).after(Orders {})
-  expect coming_floods(game) == "Floods to come: great, high, low, low, low, low, ..."
+  expect coming_floods(game, 6) == "Floods to come: great, high, low, low, low, low, ..."
   expect banks(game) == ["The coming great flood won't wear any bank."]
   expect tell(edit game, Orders {})[1] == "The great flood of season 2: the banks hold."
 }
 
 test "the almanac shows the next few floods" {
   var game = game_on(bare_terrain(straight))
-  expect coming_floods(game) == "Floods to come: low, low, low, low, low, low, ..."
+  expect coming_floods(game, 6) == "Floods to come: low, low, low, low, low, low, ..."
   for _ in 0..14 { _ = game.play_season(Orders {}) }
-  expect coming_floods(game) == "Floods to come: low, low."
+  expect coming_floods(game, 6) == "Floods to come: low, low."
 }
 
 test "the estate with more fields wins" {

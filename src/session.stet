@@ -15,6 +15,8 @@ const game_over = "The game is over. Type changes, history, map 3 or quit."
 // How many floods the player's forecasts and hints look ahead.
 const player_foresight = 4
 
+const min_floods_shown = 6
+
 pub type Session {
   player: Estate,
   foresight: Foresight,
@@ -175,12 +177,21 @@ fn Session.valley(self) -> List<Text> {
   @draw(@game, earlier, threatened)
 }
 
+// How many floods the prompt lists, if that many are left.
+fn Session.floods_shown(self) -> Size { min_floods_shown }
+
+// The computer would give the same order in any game with the floods that the prompt shows.
+pub proof fn the_computer_knows_only_what_is_shown(session: Session, other: Game) {
+  require not session.game.is_over() and session.game.is_alike_for(other, session.floods_shown())
+  claim computer.chooses_alike(session.game, other, session.player.rival(), session.foresight)
+}
+
 // What the player needs to know before the next order, ending with the prompt.
 fn Session.prospects(self) -> List<Text> {
   if @game.is_over() { return [report.verdict(@game), game_over] }
   [
     report.standing(@game),
-    report.coming_floods(@game),
+    report.coming_floods(@game, @floods_shown()),
     "{report.season_title(@game)}. Your order, {@player.title}? (or help)",
   ]
 }

@@ -3,7 +3,7 @@ import ./grid { all_fields }
 import ./map { mark_on, symbols_on }
 import ./samples { bare_terrain, field_named, game_on, game_with_h3_lost_in, oxbow, straight }
 import ./survey
-import ./terrain { Soil, Work, ditch_strength, wall_strength }
+import ./terrain { Flood, Soil, Work, ditch_strength, wall_strength }
 
 fn on_straight_river(player: Estate = :south) -> Session {
   Session.new(game_on(bare_terrain(straight)), player, 2)
@@ -49,6 +49,27 @@ test "the computer looks as far ahead as it was told to" {
     _ = watched.watch()
     expect (watched.past[0].story[0] == "North waited. South waited.") == does_wait
   }
+}
+
+fn floods_listed(lines: [Text]) -> Size {
+  line = lines.first_where(line => line.starts_with("Floods to come:")) else panic("it's a prompt")
+  Flood.all.sum(flood => line.count(flood.name))
+}
+
+test "the computer's order is the same whatever the floods that the prompt doesn't show" {
+  (player, foresight) = (each(Estate.all), each(1, 6, 7, 12, 16))
+  start = survey.new_game(each(0..4))
+  seasons = each(0, 3)
+  var session = Session.new(start, player, foresight), almanac = copy start.almanac
+  for _ in 0..seasons { _ = session.respond("wait") }
+  for edit flood in almanac[seasons + floods_listed(session.respond("map"))..] {
+    flood = if flood == :great { :low } else { :great }
+  }
+
+  var other = Session.new(Game.new(start.terrain, almanac), player, foresight)
+  for _ in 0..=seasons { _ = other.respond("wait") }
+  _ = session.respond("wait")
+  expect other.respond("history") == session.respond("history")
 }
 
 test "no order is taken after the last season" {
