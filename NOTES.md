@@ -1,8 +1,7 @@
 # Notes
 
 ## Open questions
-- Should the player see as many floods as the computer? With `--foresight` above 6, it plans by
-  floods that the prompt doesn't show yet. The alternative is to show that many, or all of them.
+None.
 
 ## Rules that must always hold
 1. The river is one connected course from source to mouth, and never touches itself.
@@ -14,6 +13,7 @@
 6. The maps show every field that I gain or lose, and mark no other as gained or lost.
 7. A field that's a neck on the map when I give my order never creeps in the coming flood, so it
    can't change hands in it.
+8. The computer's order never depends on a flood that my prompt hasn't shown.
 
 ## Other rules
 src/rules.txt has the rules that the player is told. These are the rest.
@@ -39,7 +39,9 @@ src/rules.txt has the rules that the player is told. These are the rest.
 - A field that only becomes a neck during a flood gives way as a cutoff, in its ordinary turn.
 - If several stretches strike a field, the one furthest upstream that still flows decides when its
   turn comes, and which field faced it.
-- The size of every flood is fixed by the seed. The prompt shows the next six.
+- The size of every flood is fixed by the seed. The prompt shows the next six, or as many as
+  `--foresight` says if that's more, or all that are left if that's fewer. The line ends with
+  ", ..." if more floods follow, and with "." if none do.
 - The computer's projections, and the player's forecasts and hints, suppose that nobody else acts.
   The player's always look four floods ahead.
 - The computer waits unless an order looks better. Of equally good orders, it takes the one nearest

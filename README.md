@@ -25,6 +25,8 @@ river, and leaves the old border behind. Whoever holds more fields after 16 seas
     tmp/main --estate north --foresight 1     # an easier rival, who looks one flood ahead, not four
     tmp/main --seed 12 --watch                # the computer plays both estates
 
+Each prompt lists the next six floods, or as many as the computer looks ahead if that's more.
+
 Type `rules` for the treaty, and `help` for the commands. With `--seed 7`, try this opening:
 
     banks                     (what the next flood will wear)
@@ -75,7 +77,8 @@ Type `rules` for the treaty, and `help` for the commands. With `--seed 7`, try t
 - At its foresight, no order on its list scores better than the one it takes, and it acts only if
   that beats waiting. Of equals, it takes the first. The scoring, and that the list leaves no order
   out, are only tested.
-- The computer's order doesn't depend on any flood beyond its foresight.
+- The computer's order doesn't depend on any flood beyond its foresight, and the prompt is told to
+  list at least that many. Printing that list is only tested.
 
 **Maps**
 - A field has a +, - or ± exactly when it changed hands in a flood that the map covers: + or - if

@@ -1,6 +1,5 @@
 // The computer's choice of works. It's given only the game as the season began, so it can't know
-// its rival's order. It reads the almanac as far as its foresight, which may be further than a
-// player can.
+// its rival's order. It reads the almanac as far as its foresight, and no further.
 part proofs/foresight
 
 import ./game { Game, Orders, season_count }

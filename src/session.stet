@@ -178,12 +178,16 @@ fn Session.valley(self) -> List<Text> {
 }
 
 // How many floods the prompt lists, if that many are left.
-fn Session.floods_shown(self) -> Size { min_floods_shown }
+fn Session.floods_shown(self) -> Size { max(min_floods_shown, @foresight) }
 
 // The computer would give the same order in any game with the floods that the prompt shows.
 pub proof fn the_computer_knows_only_what_is_shown(session: Session, other: Game) {
   require not session.game.is_over() and session.game.is_alike_for(other, session.floods_shown())
-  claim computer.chooses_alike(session.game, other, session.player.rival(), session.foresight)
+
+  spec rival = session.player.rival()
+  claim if computer.chooses_alike(session.game, other, rival, session.foresight) returns is_same {
+    is_same
+  }
 }
 
 // What the player needs to know before the next order, ending with the prompt.

@@ -56,6 +56,18 @@ fn floods_listed(lines: [Text]) -> Size {
   Flood.all.sum(flood => line.count(flood.name))
 }
 
+test "the prompt lists six floods, or the foresight if that's more, or all that are left" {
+  foresight = each(1..=16)
+  var session = Session.new(game_on(bare_terrain(straight)), :south, foresight)
+  var lines = session.opening()
+  for left in reverse 1..=16 {
+    count = min(max(6, foresight), left)
+    ending = if count < left { ", ..." } else { "." }
+    expect lines.has("Floods to come: low{", low".repeat(count - 1)}{ending}")
+    lines = session.respond("wait")
+  }
+}
+
 test "the computer's order is the same whatever the floods that the prompt doesn't show" {
   (player, foresight) = (each(Estate.all), each(1, 6, 7, 12, 16))
   start = survey.new_game(each(0..4))
