@@ -124,7 +124,11 @@ pub fn River.has_neck_at(self, field: Field) -> Bool {
 
   first = @course.find_where(corner => field.has_corner(corner)) else return false
   last = @course.find_last_where(corner => field.has_corner(corner)) else return false
-  @course[first..last].any(corner => not field.has_corner(corner))
+  strays_from(field, @course[first..last])
+}
+
+fn strays_from(field: Field, corners: [Corner]) -> Bool {
+  corners.any(corner => not field.has_corner(corner))
 }
 
 pub type Movement = creep | cutoff
@@ -155,7 +159,7 @@ pub fn River.break_through(edit self, field: Field) -> Movement {
 
   first = @course.find_where(corner => field.has_corner(corner)) else panic("it's on the bank")
   last = @course.find_last_where(corner => field.has_corner(corner)) else panic("it's on the bank")
-  is_neck = @has_neck_at(field)
+  is_neck = strays_from(field, @course[first..last])
   channel = if is_neck { @shortcut(first, last) } else { @detour(field, first, last) }
   @reroute(first, last, channel)
   if is_neck { :cutoff } else { :creep }

@@ -245,14 +245,20 @@ pub fn Terrain.flooded(self, flood: Flood) -> Aftermath {
 
   spec worn = terrain
   breaches = strikes.filter(strike => terrain.ground(strike.field).strength == 0)
-  turns = breaches.filter(strike => @river.has_neck_at(strike.field))
-    + breaches.filter(strike => not @river.has_neck_at(strike.field))
+  on_necks = breaches.filter(strike => @river.has_neck_at(strike.field))
+  turns = on_necks + breaches.filter(strike => not on_necks.has(strike))
 
   // These are the turns that the claims name, since a field is worn through when it has 0 left.
   proof filter_same(
     strikes,
     strike => terrain.ground(strike.field).strength == 0,
     strike => @is_worn_through(strike.field, struck),
+  )
+  prove every strike in breaches { on_necks.has(strike) == @river.has_neck_at(strike.field) }
+  proof filter_same(
+    breaches,
+    strike => not on_necks.has(strike),
+    strike => not @river.has_neck_at(strike.field),
   )
   prove breaches == breaching and turns == in_turn
   prove every strike in turns {
@@ -291,7 +297,8 @@ pub fn Terrain.flooded(self, flood: Flood) -> Aftermath {
       continue
     }
 
-    if @river.has_neck_at(field) and not terrain.river.has_neck_at(field) { continue }
+    prove on_necks.has(strike) == @river.has_neck_at(field)
+    if on_necks.has(strike) and not terrain.river.has_neck_at(field) { continue }
 
     // allow(slow-guard): only a few fields give way in a flood.
     movement = terrain.river.break_through(field)
