@@ -14,6 +14,10 @@ None.
 7. A field that's a neck on the map when I give my order never creeps in the coming flood, so it
    can't change hands in it.
 8. The computer's order never depends on a flood that my prompt hasn't shown.
+9. A resumed game is exactly the game that I left, and `undo` gives exactly the game before that
+   season, apart from the count of seasons taken back.
+10. No file can bring about a season that the rules forbid.
+11. However the program stops, my file holds a whole game, and saving never overwrites another file.
 
 ## Other rules
 src/rules.txt has the rules that the player is told. These are the rest.
@@ -49,7 +53,7 @@ src/rules.txt has the rules that the player is told. These are the rest.
 - Until the last season the computer values timber as well as land, and may clear trees where another
   work would save or gain a field. Hints do the same.
 - A new valley is the one of 20 drawn that would end most evenly with no works.
-- A refused order or a mistyped line costs no season. The end of the input quits, and nothing is saved.
+- A refused order or a mistyped line costs no season. The end of the input quits.
 - A forecast's map marks the gains and losses from now to its last flood. On that map and `changes`,
   + and - go by a field's first and last owners. One that changed hands and came back is marked ±,
   and is left out of the lists of gains under `changes`.
@@ -57,3 +61,23 @@ src/rules.txt has the rules that the player is told. These are the rest.
   left of the soil, as in `!,+`.
 - With `--watch`, + and - are from the side of `--estate`.
 - Maps are colored only on a terminal, and not if NO_COLOR is set.
+- `undo` answers "Season N is taken back." and then as `map` would. Only an undo that succeeds is
+  counted, and a count above 0 ends the verdict's line, even in a draw.
+- The count goes up to 9223372036854775807, which only an edited file can reach. There `undo` is
+  refused, since it couldn't be counted.
+- The game's file is written by `save`, and after each season and each undo, before the answer is
+  printed. Nothing else writes it, not even opening it or quitting.
+- If a write fails, the answer begins "Couldn't save to FILE: " and the reason. The season or undo
+  stands, and the next one tries again. A refused or failed `save` leaves the game with the file that
+  it had.
+- `save` takes any path, as it's typed, so `~` isn't expanded. It refuses a name that anything has,
+  even a folder or a broken link, unless it's the name of the game's file, spelled the same. So
+  `./a.txt` is refused when the game's file is `a.txt`.
+- Whatever has the name of the game's file is the game's file, even if it was put there later.
+- A file's lines have to be spelled just as the game writes them, so `d F4`, `dig f4`, `seed 07`,
+  extra spaces and blank lines are refused. Windows line endings, a byte order mark and a missing last
+  newline are fine.
+- A refused file's message names the first bad line, whether it's missing, out of form or range, past
+  season 16, or has an order that wasn't allowed. That exits with 1, as does a file that can't be read.
+- `--resume` with `--seed`, `--estate`, `--foresight` or `--watch` exits with 2, even if the value is
+  the default or the file's own.
