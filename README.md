@@ -34,6 +34,9 @@ Type `rules` for the treaty, and `help` for the commands. With `--seed 7`, try t
     reinforce L7              (build it, which ends the season)
     changes                   (every field that has changed hands so far)
 
+`undo` takes back the last season, with both orders and the flood. You can repeat it, even after the
+game's end. You've then seen your rival's order, so the verdict says how many seasons you took back.
+
 ## What's proved
 
 **The river**

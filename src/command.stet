@@ -12,6 +12,7 @@ pub type Command =
   | past_map(Int)
   | changes
   | history
+  | undo
   | rules
   | help
   | quit
@@ -39,6 +40,7 @@ pub const help = """
     changes           map the gains and losses since the treaty was signed
     history           retell every season
     rules             explain the treaty and the river
+    undo              take back the last season (the verdict says how often you did)
     help, quit
   """
 
@@ -55,6 +57,7 @@ pub fn parse(line: Str) -> Command {
     ["map" | "m", number] => :past_map(number.to_int() else fail Mistake.no_season)
     ["changes"] => :changes
     ["history"] => :history
+    ["undo"] => :undo
     ["rules"] => :rules
     ["help" | "h" | "?"] => :help
     ["quit" | "q"] => :quit

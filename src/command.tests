@@ -14,7 +14,7 @@ test "a season is a number" {
 }
 
 test "other lines aren't commands" {
-  expect parse(each("", "flood", "wait F4", "quit now", "F4")) fails :unknown
+  expect parse(each("", "flood", "wait F4", "quit now", "undo 2", "F4")) fails :unknown
 }
 
 test "any order can be given or forecast by its text" (order: Order?) {

@@ -1,5 +1,5 @@
 // These tests run the real main on a simulated machine.
-import server/scenarios { run_command }
+import server/scenarios { main_host, run_command }
 
 fn with_tool(scene: fn()) { scenarios.run(main, autostart: false, scene) }
 
@@ -118,5 +118,31 @@ test "the opening in README.md can be played" with scenarios {
     expect shown.contains("  L7     South  loam               26     9\n")
     expect shown.contains("  South gains G4 H4 M6.\nYou would hold 93 fields")
     expect shown.contains("South built a wall at L7.")
+  })
+}
+
+// Whether the text has each of these, one after another.
+fn has_in_order(text: Str, parts: [Str]) -> Bool {
+  [first, ..] = parts else return true
+  text.cut_text(first).1 is some(rest) and has_in_order(rest, parts[1..])
+}
+
+fn file_names() -> List<Text> {
+  main_host().edit_disk((edit disk) => disk.files.keys().sorted())
+}
+
+test "seasons can be taken back after the end, and a game that's never saved writes nothing"
+    with scenarios {
+  with_tool(() => {
+    game = "wait\n".repeat(4) + "dig D5\n" + "wait\n".repeat(11)
+    result = run_command("--seed 194", input: "undo\n{game}undo\nundo\nwait\nwait\n")
+    expect has_in_order(result.stdout, [
+      "\nThere's nothing to take back.\n",
+      "\nThe treaty has run its term. North wins by 112 fields to 68.\n",
+      "\nSeason 16 is taken back.\n",
+      "\nSeason 15 is taken back.\n",
+      "\nThe treaty has run its term. North wins by 112 fields to 68. You took back 2 seasons.\n",
+    ])
+    expect file_names() == []
   })
 }

@@ -30,6 +30,15 @@ pub fn verdict(game: Game) -> Text {
   "The treaty has run its term. {winner.title} wins by {score}."
 }
 
+// What the verdict adds if any seasons were taken back.
+pub fn taken_back(count: Int) -> Text {
+  match count {
+    0 => ""
+    1 => " You took back 1 season."
+    else => " You took back {count} seasons."
+  }
+}
+
 pub fn field_details(game: Game, field: Field) -> Text {
   owner = "{field} is {game.deeds.owner(field).title}'s"
   if field.is_rim() { return "{owner}: rock, which never wears." }

@@ -17,12 +17,16 @@ const player_foresight = 4
 
 const min_floods_shown = 6
 
+// How many seasons have been taken back.
+type Undone = Int where 0 <= it
+
 pub type Session {
   player: Estate,
   foresight: Foresight,
   style: Style,
   game: Game,
   past: List<Season> = [],
+  undone: Undone = 0,
   pub readonly has_quit: Bool = false,
 }
 
@@ -41,7 +45,7 @@ pub fn Session.new(
 pub fn Session.opening(self) -> List<Text> {
   role =
     "You are {@player.title}. Hold more fields than {@player.rival().title} when the treaty ends."
-  [role, ""] + @valley() + map.key(@player) + [""] + @prospects()
+  [role, ""] + @overview()
 }
 
 pub fn Session.respond(edit self, line: Str) -> List<Text> {
@@ -53,7 +57,7 @@ pub fn Session.respond(edit self, line: Str) -> List<Text> {
     :hint => if @game.is_over() { [game_over] } else { [@hint()] }
     :banks => if @game.is_over() { [game_over] } else { report.banks(@game) }
     :look(field) => [report.field_details(@game, field)]
-    :map => @valley() + map.key(@player) + [""] + @prospects()
+    :map => @overview()
     :past_map(number) => @past_map(number)
     :changes => @changes()
     :history => if @past.is_empty() {
@@ -61,6 +65,7 @@ pub fn Session.respond(edit self, line: Str) -> List<Text> {
     } else {
       @past.flat_map(season => season.story)
     }
+    :undo => @undo()
     :rules => rules.lines().map(rule => copy rule)
     :help => command.help.lines().map(entry => copy entry)
     :quit => {
@@ -122,6 +127,19 @@ fn Session.play_season(edit self, order: Order?) -> List<Text> {
   story
 }
 
+fn Session.undo(edit self) -> List<Text> {
+  if @past.is_empty() { return ["There's nothing to take back."] }
+  if @undone == Int.max_value() { return ["No more undos can be counted."] }
+  @take_back()
+  ["Season {@past.size + 1} is taken back."] + @overview()
+}
+
+fn Session.take_back(edit self) {
+  last = @past.pop() else panic("a season has been played")
+  @game = last.start
+  @undone += 1
+}
+
 fn Session.forecast(self, order: Order?) -> List<Text> {
   if @objection(order) is some(objection) { return [objection] }
   var future = @game, earlier = List<Deeds>(), story = List<Text>()
@@ -177,6 +195,9 @@ fn Session.valley(self) -> List<Text> {
   @draw(@game, earlier, threatened)
 }
 
+// The answer to `map`.
+fn Session.overview(self) -> List<Text> { @valley() + map.key(@player) + [""] + @prospects() }
+
 // How many floods the prompt lists, if that many are left.
 fn Session.floods_shown(self) -> Size { max(min_floods_shown, @foresight) }
 
@@ -192,7 +213,10 @@ pub proof fn the_computer_knows_only_what_is_shown(session: Session, other: Game
 
 // What the player needs to know before the next order, ending with the prompt.
 fn Session.prospects(self) -> List<Text> {
-  if @game.is_over() { return [report.verdict(@game), game_over] }
+  if @game.is_over() {
+    return [report.verdict(@game) + report.taken_back(@undone), game_over]
+  }
+
   [
     report.standing(@game),
     report.coming_floods(@game, @floods_shown()),
