@@ -34,6 +34,10 @@ Type `rules` for the treaty, and `help` for the commands. With `--seed 7`, try t
     reinforce L7              (build it, which ends the season)
     changes                   (every field that has changed hands so far)
 
+`save duel.txt` keeps the game in that file, as plain text. From then on the file is brought up to date
+after every season and every undo. `save` refuses the name of any other file that exists. Saving under
+a new name leaves the old file as it stands, and a game that's never saved writes nothing.
+
 `undo` takes back the last season, with both orders and the flood. You can repeat it, even after the
 game's end. You've then seen your rival's order, so the verdict says how many seasons you took back.
 

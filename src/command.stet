@@ -13,6 +13,7 @@ pub type Command =
   | changes
   | history
   | undo
+  | save(Text)
   | rules
   | help
   | quit
@@ -21,6 +22,7 @@ pub table Mistake | message: Str {
   unknown         | "That isn't a command. Type help for the list."
   no_field        | "Name one field from A1 to R10, as in: dig F4"
   no_season       | "Give a season by its number, as in: map 3"
+  no_file         | "Name a file, as in: save duel.txt"
 }
 
 pub const help = """
@@ -41,6 +43,7 @@ pub const help = """
     history           retell every season
     rules             explain the treaty and the river
     undo              take back the last season (the verdict says how often you did)
+    save duel.txt     keep the game in this file, which then stays up to date
     help, quit
   """
 
@@ -58,6 +61,8 @@ pub fn parse(line: Str) -> Command {
     ["changes"] => :changes
     ["history"] => :history
     ["undo"] => :undo
+    ["save"] => fail Mistake.no_file
+    ["save", ..] => :save(line.trim()["save".size..].trim())
     ["rules"] => :rules
     ["help" | "h" | "?"] => :help
     ["quit" | "q"] => :quit

@@ -28,3 +28,10 @@ test "a command's first letter does the same, and doesn't end the season" {
   expect parse(short) == parse(line)
   expect parse(short) is not :give(_)
 }
+
+test "a file's name is the rest of the line, trimmed, with its capitals and inner spaces" {
+  expect parse(each("save Él  Duel.txt", " SAVE\t Él  Duel.txt \r")) == :save("Él  Duel.txt")
+  expect parse("save save") == :save("save")
+  expect parse(each("save", " Save  ")) fails :no_file
+  expect parse("saved.txt") fails :unknown
+}

@@ -1,11 +1,12 @@
 // Reads the options, and then passes lines between the terminal and a session.
 import cli
 import io
+import system
 import terminal
 import ./computer { Foresight }
 import ./map { Style }
+import ./saved_game { Header }
 import ./session { Session }
-import ./survey
 import ./treaty { Estate }
 
 // The River Is the Border: a duel for land beside a river that won't stay put.
@@ -34,7 +35,9 @@ fn play(take session: Session) {
   var input = io.stdin()
   while not session.has_quit {
     line = input.read_line() else return
-    print(session.respond(line.utf8_lossy()))
+
+    // The line may name a file, so bytes that aren't UTF-8 have to be kept.
+    print(session.respond(system.decode_file_name(line)))
   }
 }
 
@@ -42,7 +45,10 @@ fn main() -> u8 {
   options = cli.read<Options>("river") catch e { return cli.report(e) }
   seed = options.seed else Random.below(fresh_seed_count)
   Console.print("THE RIVER IS THE BORDER (valley {seed})")
-  var session = Session.new(survey.new_game(seed), options.estate, options.foresight, map_style())
+  var session = Session.start(
+    Header { seed, player: options.estate, foresight: options.foresight },
+    map_style(),
+  )
   if options.watch {
     print(session.watch())
   } else {

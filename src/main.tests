@@ -1,5 +1,7 @@
 // These tests run the real main on a simulated machine.
-import server/scenarios { main_host, run_command }
+import server/scenarios {
+  HostProcess, becomes_true, main_host, read_file, run_command, start_command, write_file,
+}
 
 fn with_tool(scene: fn()) { scenarios.run(main, autostart: false, scene) }
 
@@ -44,7 +46,7 @@ test "a watched game needs no input, and is the same game from either bank" with
 }
 
 fn watched(seed: Int, estate: Estate, foresight: Foresight) -> Text {
-  var session = Session.new(survey.new_game(seed), estate, foresight)
+  var session = Session.start(Header { seed, player: estate, foresight })
   lines = session.watch().join("\n")
   "THE RIVER IS THE BORDER (valley {seed})\n{lines}\n"
 }
@@ -144,5 +146,108 @@ test "seasons can be taken back after the end, and a game that's never saved wri
       "\nThe treaty has run its term. North wins by 112 fields to 68. You took back 2 seasons.\n",
     ])
     expect file_names() == []
+  })
+}
+
+const duel: Str = """
+  The River Is the Border, saved game 1
+  seed 194
+  estate south
+  foresight 4
+  undone 0
+  reinforce M4, wait
+  reinforce C4, wait
+  clear B2, wait
+  reinforce N5, wait
+  clear F6, dig D5
+
+  """
+
+// The file of that game after its first few seasons.
+fn duel_after(seasons: Size) -> Text { duel.lines()[..5 + seasons].join("\n") + "\n" }
+
+// Starts a game, and waits for its first prompt.
+fn start_game(arguments: Str) -> HostProcess {
+  game = start_command(arguments)
+  expect becomes_true(1s, () => game.stdout().ends_with("(or help)\n"))
+  game
+}
+
+// Types a line, and returns its answer.
+fn ask(game: HostProcess, line: Str) -> Text {
+  seen = game.stdout().size
+  game.type_text("{line}\n")
+  expect becomes_true(1s, () => game.stdout().size > seen)
+  game.stdout()[seen..]
+}
+
+test "a saved game's file keeps up with it, even if the program is killed" with scenarios {
+  with_tool(() => {
+    game = start_game("--seed 194")
+    for _ in 0..2 { _ = ask(game, "wait") }
+    expect ask(game, "save") == "Name a file, as in: save duel.txt\n"
+    expect ask(game, "save My Duel.txt") == "Saved to My Duel.txt.\n"
+    expect read_file("My Duel.txt") == duel_after(2)
+    for line in ["wait", "wait", "dig D5"] { _ = ask(game, line) }
+    game.signal(:kill)
+    expect read_file("My Duel.txt") == duel
+    expect file_names() == ["My Duel.txt"]
+  })
+}
+
+test "a game can be saved after its end, and an undo is saved too" with scenarios {
+  with_tool(() => {
+    game = start_game("--seed -3 --estate north --foresight 1")
+    for _ in 0..16 { _ = ask(game, "wait") }
+    expect ask(game, "save a.txt") == "Saved to a.txt.\n"
+    whole = read_file("a.txt") else panic("it was saved")
+    expect whole.contains("\nseed -3\nestate north\nforesight 1\nundone 0\nwait, ")
+    expect whole.lines().size == 21
+
+    _ = ask(game, "undo")
+    expect read_file("a.txt")
+      == whole.lines()[..20].join("\n").replace("undone 0", "undone 1") + "\n"
+  })
+}
+
+test "a refused or failed save changes no file, and a new name leaves the old file" with scenarios {
+  with_tool(() => {
+    write_file("notes.txt", "my notes")
+    game = start_game("--seed 194")
+    refusal = "notes.txt already exists. Choose another name.\n"
+    expect ask(game, "save notes.txt") == refusal
+    for _ in 0..2 { expect ask(game, "save a.txt") == "Saved to a.txt.\n" }
+    expect ask(game, "save notes.txt") == refusal
+    expect ask(game, "save ./a.txt") == "./a.txt already exists. Choose another name.\n"
+    expect ask(game, "save nowhere/b.txt")
+      == "Couldn't save to nowhere/b.txt: no such file or folder.\n"
+
+    for line in ["wait", "save b.txt", "wait"] { _ = ask(game, line) }
+    expect ask(game, "save a.txt") == "a.txt already exists. Choose another name.\n"
+    expect read_file("a.txt") == duel_after(1) and read_file("b.txt") == duel_after(2)
+    expect read_file("notes.txt") == "my notes"
+    expect file_names() == ["a.txt", "b.txt", "notes.txt"]
+  })
+}
+
+test "a failed write comes first in the answer, and the next season tries again" with scenarios {
+  with_tool(() => {
+    (game, unsaved) = (start_game("--seed 194"), start_game("--seed 194"))
+    write_file("notes.txt", "my notes")
+    _ = ask(game, "save a.txt")
+    scenarios.set_disk_fault(:full)
+    complaint = "Couldn't save to a.txt: the disk is full.\n"
+    for line in ["wait", "undo", "wait"] {
+      expect ask(game, line) == complaint + ask(unsaved, line)
+    }
+
+    for line in ["map", "dig A1"] { expect ask(game, line) == ask(unsaved, line) }
+    expect ask(game, "save a.txt") == complaint
+    expect ask(game, "save notes.txt") == "notes.txt already exists. Choose another name.\n"
+    expect read_file("a.txt") == duel_after(0)
+
+    scenarios.set_disk_fault(:ok)
+    expect ask(game, "wait") == ask(unsaved, "wait")
+    expect read_file("a.txt") == duel_after(2).replace("undone 0", "undone 1")
   })
 }

@@ -2,9 +2,12 @@
 import ./command { Command }
 import ./computer { Foresight }
 import ./game { Game, Orders }
+import ./game_file { GameFile }
 import ./grid { Field }
 import ./map { Marks, Style }
 import ./report
+import ./saved_game { Header, Undone }
+import ./survey
 import ./terrain { Order }
 import ./treaty { Deeds, Estate }
 
@@ -17,29 +20,24 @@ const player_foresight = 4
 
 const min_floods_shown = 6
 
-// How many seasons have been taken back.
-type Undone = Int where 0 <= it
-
 pub type Session {
+  seed: Int,
   player: Estate,
   foresight: Foresight,
   style: Style,
   game: Game,
   past: List<Season> = [],
   undone: Undone = 0,
+  file: GameFile = GameFile.unsaved(),
   pub readonly has_quit: Bool = false,
 }
 
-// A season that has been played: the game as it began, and what was told of it.
-data Season { start: Game, story: List<Text> }
+// A season that has been played: the game as it began, its orders, and what was told of it.
+data Season { start: Game, orders: Orders, story: List<Text> }
 
-pub fn Session.new(
-  take game: Game,
-  player: Estate,
-  foresight: Foresight,
-  style: Style = :plain,
-) -> Session {
-  Session { player, foresight, style, game }
+pub fn Session.start(header: Header, style: Style = :plain) -> Session {
+  Header { seed, player, foresight, undone } = header
+  Session { seed, player, foresight, style, game: survey.new_game(seed), undone }
 }
 
 pub fn Session.opening(self) -> List<Text> {
@@ -66,6 +64,7 @@ pub fn Session.respond(edit self, line: Str) -> List<Text> {
       @past.flat_map(season => season.story)
     }
     :undo => @undo()
+    :save(name) => [@file.save_as(name, @saved_text())]
     :rules => rules.lines().map(rule => copy rule)
     :help => command.help.lines().map(entry => copy entry)
     :quit => {
@@ -89,7 +88,7 @@ pub fn Session.watch(edit self) -> List<Text> {
 fn Session.give(edit self, order: Order?) -> List<Text> {
   if @objection(order) is some(objection) { return [objection] }
   story = @play_season(order)
-  [""] + @valley() + [""] + story + [""] + @prospects()
+  @update_file() + [""] + @valley() + [""] + story + [""] + @prospects()
 }
 
 // Returns why the player can't give the order now, or none if they can.
@@ -123,7 +122,7 @@ fn Session.play_season(edit self, order: Order?) -> List<Text> {
 
   shifts = @game.play_season(orders)
   story = report.season(start, orders, shifts, @game)
-  @past.push(Season { start, story })
+  @past.push(Season { start, orders, story })
   story
 }
 
@@ -131,13 +130,26 @@ fn Session.undo(edit self) -> List<Text> {
   if @past.is_empty() { return ["There's nothing to take back."] }
   if @undone == Int.max_value() { return ["No more undos can be counted."] }
   @take_back()
-  ["Season {@past.size + 1} is taken back."] + @overview()
+  @update_file() + ["Season {@past.size + 1} is taken back."] + @overview()
 }
 
 fn Session.take_back(edit self) {
   last = @past.pop() else panic("a season has been played")
   @game = last.start
   @undone += 1
+}
+
+fn Session.header(self) -> Header {
+  Header { seed: @seed, player: @player, foresight: @foresight, undone: @undone }
+}
+
+fn Session.saved_text(self) -> Text {
+  saved_game.text(@header(), @past.map(season => season.orders))
+}
+
+// Returns the line that the answer begins with if the write failed, and otherwise no lines.
+fn Session.update_file(self) -> List<Text> {
+  if @file.update(@saved_text()) is some(complaint) { [complaint] } else { [] }
 }
 
 fn Session.forecast(self, order: Order?) -> List<Text> {

@@ -2,8 +2,12 @@ import ./game { season_count, timber_from }
 import ./grid { all_fields }
 import ./map { mark_on, symbols_on }
 import ./samples { bare_terrain, field_named, game_on, game_with_h3_lost_in, oxbow, straight }
-import ./survey
 import ./terrain { Flood, Soil, Work, ditch_strength, wall_strength }
+
+// A session in any valley, even one that no seed gives. It's not for saving.
+fn Session.new(take game: Game, player: Estate, foresight: Foresight) -> Session {
+  Session { seed: 0, player, foresight, style: :plain, game }
+}
 
 fn on_straight_river(player: Estate = :south) -> Session {
   Session.new(game_on(bare_terrain(straight)), player, 2)

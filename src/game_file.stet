@@ -1,0 +1,32 @@
+// Keeps a game's text in the file that the player named. No other module touches a file.
+import io
+import system
+
+// A game that has never been saved has no name.
+pub type GameFile { name: Text? = none }
+
+pub fn GameFile.unsaved() -> GameFile { GameFile {} }
+
+// Saves the text, and makes that file the game's if it worked. Returns the answer to `save`.
+pub fn GameFile.save_as(edit self, name: Str, text: Str) -> Text {
+  if @name == name { return @update(text) else "Saved to {name}." }
+  io.save_new(path_of(name), text) catch e {
+    if e.reason is :exists { return "{name} already exists. Choose another name." }
+    return complaint(name, e)
+  }
+
+  @name = name
+  "Saved to {name}."
+}
+
+// Brings the file up to date, if there is one. Returns what to tell the player if that failed.
+pub fn GameFile.update(self, text: Str) -> Text? {
+  name = try @name
+  io.save(path_of(name), text) catch e { return complaint(name, e) }
+  none
+}
+
+fn complaint(name: Str, failure: io.Error) -> Text { "Couldn't save to {name}: {failure.reason}." }
+
+// Every name comes from the player, who may keep a game anywhere. None is ever read from a file.
+fn path_of(name: Str) -> Path { system.any_path(name) }
