@@ -75,7 +75,7 @@ pub fn order_text(order: Order?) -> Text {
   if order is some(given) { "{given.work.name} {given.field}" } else { "wait" }
 }
 
-fn parse_order(words: [Str]) -> Order? {
+pub fn parse_order(words: [Str]) -> Order? {
   if words is ["wait" | "w"] { return none }
   work: Work = match words {
     ["reinforce" | "r", ..] => :reinforce

@@ -1,16 +1,24 @@
 // The text of a game's file. It has no map, since the seed and the orders decide everything.
 import ./command
 import ./computer { Foresight }
-import ./game { Orders }
+import ./game { Orders, season_count }
 import ./treaty { Estate }
 
 const heading = "The River Is the Border, saved game 1"
+
+pub const header_line_count = 5
+
+// This is several times the longest game, so a longer file's first bad line is within it too.
+pub const bytes_worth_reading = 4096
 
 // How many seasons have been taken back.
 pub type Undone = Int where 0 <= it
 
 // What a file says before its seasons.
 pub data Header { seed: Int, player: Estate, foresight: Foresight, undone: Undone = 0 }
+
+// Lines are numbered from 1.
+pub data BadLine { number: Int, problem: Text }
 
 pub fn text(header: Header, seasons: [Orders]) -> Text {
   lines: List<Text> = [
@@ -26,4 +34,39 @@ pub fn text(header: Header, seasons: [Orders]) -> Text {
 
 fn season_line(orders: Orders) -> Text {
   "{command.order_text(orders.north)}, {command.order_text(orders.south)}"
+}
+
+// Windows line endings and a missing last newline are fine, even together.
+pub fn lines_of(text: Str) -> List<Str> { text.trim_suffix("\r").lines() }
+
+pub fn parse_header(lines: [Str]) -> Header {
+  if lines.first() != heading { fail expected(1, "\"{heading}\"") }
+  seed = number_after("seed ", lines.get(1), Int.min_value(), Int.max_value())
+    else fail expected(2, "seed and a number")
+  player = Estate.all.first_where(estate => lines.get(2) == "estate {estate.name}")
+    else fail expected(3, "estate north or estate south")
+  foresight = number_after("foresight ", lines.get(3), 1, season_count)
+    else fail expected(4, "foresight and a number from 1 to {season_count}")
+  undone = number_after("undone ", lines.get(4), 0, Int.max_value())
+    else fail expected(5, "undone and a number from 0 to {Int.max_value()}")
+  Header { seed, player, foresight, undone }
+}
+
+// Returns none unless the line is just as the game would write it.
+pub fn parse_season(line: Str) -> Orders? {
+  (north_text, some(south_text)) = line.cut(',') else return none
+  north = command.parse_order(north_text.words().list()) catch _ { return none }
+  south = command.parse_order(south_text.words().list()) catch _ { return none }
+  orders = Orders { north, south }
+  if season_line(orders) == line { orders } else { none }
+}
+
+fn number_after(label: Str, line: Str?, low: Int, high: Int) -> Int? {
+  digits = try line?.strip_prefix(label)
+  number = try digits.to_int()
+  if "{number}" == digits and low <= number <= high { number } else { none }
+}
+
+pub fn expected(number: Int, form: Str) -> BadLine {
+  BadLine { number, problem: "expected {form}" }
 }

@@ -6,7 +6,7 @@ import ./game_file { GameFile }
 import ./grid { Field }
 import ./map { Marks, Style }
 import ./report
-import ./saved_game { Header, Undone }
+import ./saved_game { BadLine, Header, Undone }
 import ./survey
 import ./terrain { Order }
 import ./treaty { Deeds, Estate }
@@ -38,6 +38,27 @@ data Season { start: Game, orders: Orders, story: List<Text> }
 pub fn Session.start(header: Header, style: Style = :plain) -> Session {
   Header { seed, player, foresight, undone } = header
   Session { seed, player, foresight, style, game: survey.new_game(seed), undone }
+}
+
+// Plays a file's seasons again as they're written, whatever the computer would have chosen. Fails
+// at the first bad line.
+pub fn Session.resume(lines: [Str], take file: GameFile, style: Style = :plain) -> Session {
+  var session = Session { ..Session.start(saved_game.parse_header(lines), style), file }
+  for at in saved_game.header_line_count..lines.size {
+    number = at + 1
+    if session.game.is_over() { fail BadLine { number, problem: "the game is already over" } }
+    orders = saved_game.parse_season(lines[at])
+      else fail saved_game.expected(number, "North's order and South's, as in: dig F4, wait")
+    for estate in Estate.all {
+      if not session.game.allows(estate, orders.of(estate)) {
+        fail BadLine { number, problem: "{estate.title}'s order wasn't allowed in that season" }
+      }
+    }
+
+    _ = session.carry_out(orders)
+  }
+
+  session
 }
 
 pub fn Session.opening(self) -> List<Text> {
@@ -113,13 +134,21 @@ fn Session.play_season(edit self, order: Order?) -> List<Text> {
     }
   )
 
-  start = @game
-  reply = computer.choose(start, @player.rival(), @foresight)
+  reply = computer.choose(@game, @player.rival(), @foresight)
   orders = match @player {
     :north => Orders { north: order, south: reply }
     :south => Orders { north: reply, south: order }
   }
 
+  @carry_out(orders)
+}
+
+// Plays a season with both estates' orders, and returns what's told of it.
+fn Session.carry_out(edit self, orders: Orders) -> List<Text> {
+  proved require not @game.is_over()
+  proved require @game.allows(:north, orders.north) and @game.allows(:south, orders.south)
+
+  start = @game
   shifts = @game.play_season(orders)
   story = report.season(start, orders, shifts, @game)
   @past.push(Season { start, orders, story })

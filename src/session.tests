@@ -263,7 +263,7 @@ test "! marks each field that would give way next, and hides no trees" {
 }
 
 fn after_waiting(seed: Int, seasons: Size) -> Session {
-  var session = Session.new(survey.new_game(seed), :south, 4)
+  var session = Session.start(Header { seed, player: :south, foresight: 4 })
   for _ in 0..seasons { _ = session.respond("wait") }
   session
 }
@@ -433,4 +433,48 @@ test "an undo that couldn't be counted is refused" {
   before = session
   expect session.respond("undo") == ["No more undos can be counted."]
   expect session == before
+}
+
+fn resumed(text: Str) -> Session {
+  Session.resume(saved_game.lines_of(text), GameFile.unsaved())
+}
+
+// A step is an undo, or a wait, or picks one of the orders that are allowed.
+type Step = undo | wait | work(u8)
+
+test "a resumed game is the game that was left" (seed: Int, player: Estate, steps: [Step; 24]) {
+  var session = Session.start(Header { seed, player, foresight: 1 })
+  for step in steps {
+    allowed = session.game.allowed_orders(player)
+    _ = session.respond(match step {
+      :undo => "undo"
+      :work(pick) if allowed.size > 0 => command.order_text(allowed[Int(pick) % allowed.size])
+      else => "wait"
+    })
+  }
+
+  expect resumed(session.saved_text()) == session
+}
+
+test "a file's order is refused exactly when the player's would be, for either estate" {
+  (estate, work) = (each(Estate.all), each(Work.all))
+  before = after_waiting(seed: 194, seasons: 2)
+  for field in all_fields.filter(field => field.column < 4) {
+    orders = Orders.only(estate, Order { work, field })
+    text = saved_game.text(before.header(), before.past.map(season => season.orders) + [orders])
+    if before.game.refusal(estate, Order { work, field }) is none {
+      expect resumed(text).game == before.game.after(orders)
+    } else {
+      expect resumed(text) fails BadLine { number: 8, .. }
+    }
+  }
+}
+
+test "the first bad line is the one that's named, whatever is wrong with later ones" {
+  start = after_waiting(seed: 194, seasons: 1).saved_text()
+  faults = ["wait, dig M4\n", "nonsense\n", "\n"]
+  expect resumed(start + each(faults) + each(faults) + "wait, wait\n".repeat(20)) fails BadLine {
+    number: 7,
+    ..,
+  }
 }
