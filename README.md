@@ -24,6 +24,7 @@ river, and leaves the old border behind. Whoever holds more fields after 16 seas
     tmp/main                                  # a new valley, with you as South
     tmp/main --estate north --foresight 1     # an easier rival, who looks one flood ahead, not four
     tmp/main --seed 12 --watch                # the computer plays both estates
+    tmp/main --resume duel.txt                # a game that you saved
 
 Each prompt lists the next six floods, or as many as the computer looks ahead if that's more.
 
@@ -37,6 +38,10 @@ Type `rules` for the treaty, and `help` for the commands. With `--seed 7`, try t
 `save duel.txt` keeps the game in that file, as plain text. From then on the file is brought up to date
 after every season and every undo. `save` refuses the name of any other file that exists. Saving under
 a new name leaves the old file as it stands, and a game that's never saved writes nothing.
+
+`--resume duel.txt` goes on with a saved game, and keeps that file up to date in turn. It takes no other
+option. A damaged file, or one with an order that the rules forbid, is refused with the number of its
+first bad line. If two runs share a file, the last to write wins.
 
 `undo` takes back the last season, with both orders and the flood. You can repeat it, even after the
 game's end. You've then seen your rival's order, so the verdict says how many seasons you took back.

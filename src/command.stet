@@ -44,6 +44,7 @@ pub const help = """
     rules             explain the treaty and the river
     undo              take back the last season (the verdict says how often you did)
     save duel.txt     keep the game in this file, which then stays up to date
+                      (to go on with it later, start with --resume duel.txt)
     help, quit
   """
 

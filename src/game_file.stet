@@ -7,6 +7,13 @@ pub type GameFile { name: Text? = none }
 
 pub fn GameFile.unsaved() -> GameFile { GameFile {} }
 
+// Returns the file of a game that's to be resumed, and its text as far as `max_bytes`.
+pub fn GameFile.open(name: Str, max_bytes: Size) -> (GameFile, Text) {
+  var contents = List<u8>()
+  io.open(path_of(name)).read_with(max_bytes: max_bytes, chunk => contents.extend(chunk))
+  (GameFile { name }, contents.utf8_lossy())
+}
+
 // Saves the text, and makes that file the game's if it worked. Returns the answer to `save`.
 pub fn GameFile.save_as(edit self, name: Str, text: Str) -> Text {
   if @name == name { return @update(text) else "Saved to {name}." }

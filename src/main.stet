@@ -4,20 +4,25 @@ import io
 import system
 import terminal
 import ./computer { Foresight }
+import ./game_file { GameFile }
 import ./map { Style }
-import ./saved_game { Header }
+import ./saved_game { BadLine, Header }
 import ./session { Session }
 import ./treaty { Estate }
 
 // The River Is the Border: a duel for land beside a river that won't stay put.
+// As you play, "save FILE" keeps the game in a file, and "undo" takes back a season.
 data Options {
-  seed: Int?,                // play this valley, and not a new one
-  estate: Estate = :south,   // the estate that you own
-  foresight: Foresight = 4,  // how many floods the computer looks ahead
-  watch: Bool,               // let the computer play both estates
+  seed: Int?,             // play this valley, and not a new one
+  estate: Estate?,        // the estate that you own, which is south by default
+  foresight: Foresight?,  // how many floods the computer looks ahead, which is 4 by default
+  watch: Bool,            // let the computer play both estates
+  resume: cli.File?,      // go on with a saved game
 }
+  where resume is none or (seed is none and estate is none and foresight is none and not watch),
+    "--resume can't be used with --seed, --estate, --foresight or --watch"
 
-Options is cli.Cli { estate as "--estate" }
+Options is cli.Cli { estate as "--estate", resume as "--resume FILE" }
 
 // Seeds are kept short, so that they're easy to type again.
 const fresh_seed_count = 100_000
@@ -41,14 +46,37 @@ fn play(take session: Session) {
   }
 }
 
+fn new_session(options: Options) -> Session {
+  header = Header {
+    seed: options.seed else Random.below(fresh_seed_count),
+    player: options.estate else :south,
+    foresight: options.foresight else 4,
+  }
+
+  Session.start(header, map_style())
+}
+
+fn resumed_session(name: Str) -> Session {
+  (file, text) = GameFile.open(name, saved_game.bytes_worth_reading)
+  Session.resume(saved_game.lines_of(text), file, map_style())
+}
+
 fn main() -> u8 {
   options = cli.read<Options>("river") catch e { return cli.report(e) }
-  seed = options.seed else Random.below(fresh_seed_count)
-  Console.print("THE RIVER IS THE BORDER (valley {seed})")
-  var session = Session.start(
-    Header { seed, player: options.estate, foresight: options.foresight },
-    map_style(),
-  )
+  var session = if options.resume is some(file) {
+    resumed_session(file.text()) catch e {
+      problem: Text = match e {
+        BadLine(bad) => "line {bad.number}: {bad.problem}"
+        io.Error(failure) => "{failure.reason}"
+      }
+
+      return io.report(1, "river: {system.unquoted_line("{file.text()}: {problem}")}")
+    }
+  } else {
+    new_session(options)
+  }
+
+  Console.print("THE RIVER IS THE BORDER (valley {session.seed})")
   if options.watch {
     print(session.watch())
   } else {

@@ -21,7 +21,7 @@ const player_foresight = 4
 const min_floods_shown = 6
 
 pub type Session {
-  seed: Int,
+  pub readonly seed: Int,
   player: Estate,
   foresight: Foresight,
   style: Style,
