@@ -3,6 +3,8 @@ import server/scenarios {
   CommandResult, HostProcess, becomes_true, main_host, read_file, run_command, start_command,
   write_file,
 }
+import sim
+import tasks
 
 fn with_tool(scene: fn()) { scenarios.run(main, autostart: false, scene) }
 
@@ -398,5 +400,62 @@ test "help and --help tell of saving, resuming and taking back" with scenarios {
   with_tool(() => {
     shown = each(run_command("--help").stdout, ask(start_game("--seed 7"), "help"))
     for word in ["save ", "--resume ", "undo"] { expect shown.contains(word) }
+  })
+}
+
+test "whatever fails, the file has a whole game, and no older than the last one saved"
+    with scenarios {
+  with_tool(() => {
+    write_file("notes.txt", "my notes")
+    var shown = ""
+    simulate(() => {
+      shown = run_command("--seed 194", input: "save notes.txt\nsave a.txt\nwait\nundo\n").stdout
+    })
+
+    // The file before the save, and after it, the season and the undo.
+    stages: List<Text?> = [
+      none,
+      duel_after(0),
+      duel_after(1),
+      duel_after(0).replace("undone 0", "undone 1"),
+    ]
+    stage = stages.find(read_file("a.txt")) else panic("the file isn't a whole game")
+    if shown.contains("Saved to a.txt.") {
+      expect stage >= 1
+      expect stage >= 2 or not shown.contains("Saved to a.txt.\n\n")
+      expect stage == 3 or not shown.contains("(or help)\nSeason 1 is taken back.")
+    }
+
+    expect read_file("notes.txt") == "my notes"
+  })
+}
+
+test "of two runs that save under one new name at once, only one gets it" with scenarios {
+  with_tool(() => {
+    var shown = List<Text>()
+    simulate(except: sim.FaultKind.all, () => {
+      shown = tasks.map_index(2, seed => run_command("--seed {seed}", input: "save a.txt\n").stdout)
+    })
+
+    winner =
+      shown.find_where(output => output.ends_with("Saved to a.txt.\n")) else panic("one wins")
+    expect shown[1 - winner].ends_with("a.txt already exists. Choose another name.\n")
+    expect read_file("a.txt") == duel_after(0).replace("194", "{winner}")
+  })
+}
+
+test "if two runs share a file, it has one's whole game, and the last to write wins"
+    with scenarios {
+  with_tool(() => {
+    write_file("a.txt", duel_after(4))
+    games = [start_game("--resume a.txt"), start_game("--resume a.txt")]
+    simulate(except: sim.FaultKind.all, () => {
+      _ = tasks.map_index(2, at => ask(games[at], ["dig D5", "wait"][at]))
+    })
+
+    expect read_file("a.txt") is some(text) and [duel, duel.replace("dig D5", "wait")].has(text)
+    _ = ask(games[1], "save a.txt")
+    _ = ask(games[0], "save a.txt")
+    expect read_file("a.txt") == duel
   })
 }

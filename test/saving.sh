@@ -1,0 +1,61 @@
+#!/bin/sh
+# Saves and resumes games with the built program, $PROGRAM, on a real disk.
+set -eu
+
+# Gives the running game a line, and waits for the line of its answer that has the pattern.
+ask() {
+  echo "$1" >&3
+  : > answer
+  while IFS= read -r line <&4; do
+    printf '%s\n' "$line" >> answer
+    case $line in *"$2"*) return ;; esac
+  done
+  return 1
+}
+
+# While the file's folder is away, play goes on. Once it's back, the next season catches up.
+mkdir keep
+mkfifo orders replies
+timeout 60 "$PROGRAM" --seed 194 < orders > replies &
+exec 3> orders 4< replies
+ask 'save keep/a.txt' 'Saved to keep/a.txt.'
+mv keep away
+ask wait 'Season 2 of 16'
+test "$(head -n 1 answer)" = "Couldn't save to keep/a.txt: no such file or folder."
+grep -q 'A   B   C' answer
+test ! -e keep
+mv away keep
+ask wait 'Season 3 of 16'
+test "$(tail -n +6 keep/a.txt)" = "$(printf 'reinforce M4, wait\nreinforce C4, wait')"
+echo quit >&3
+wait $!
+
+# Any path can be saved to and resumed, even one that isn't text.
+for name in "$PWD/whole path.txt" ../above.txt "$(printf 'caf\351')"; do
+  (
+    cd keep
+    printf 'save %s\nwait\n' "$name" | "$PROGRAM" > /dev/null
+    "$PROGRAM" --resume "$name" < /dev/null | grep -q 'Season 2 of 16'
+  )
+done
+
+# A folder and a broken link have their names already.
+ln -s nowhere link
+printf 'save keep\nsave link\n' | "$PROGRAM" > out
+test "$(grep -c 'already exists' out)" = 2
+test ! -e nowhere
+
+# The longest game is resumed, and taken back to the treaty's signing.
+{ echo 'save long.txt'; yes wait | head -n 16; } | "$PROGRAM" --seed 7 --foresight 16 > out
+yes undo | head -n 17 | "$PROGRAM" --resume long.txt > out
+test "$(grep -c 'is taken back' out)" = 16
+test "$(tail -n 1 long.txt)" = 'undone 16'
+
+# A file with no end is only a bad file, and a huge name is only a failed save.
+status=0
+timeout 30 "$PROGRAM" --resume /dev/zero 2> errors || status=$?
+test $status = 1
+grep -q '/dev/zero: line 1: ' errors
+{ printf 'save '; head -c 5000000 /dev/zero | tr '\0' x; printf '\nwait\n'; } | "$PROGRAM" > out
+grep -q "^Couldn't save to xxx" out
+grep -q 'Season 2 of 16' out
