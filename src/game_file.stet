@@ -16,6 +16,10 @@ pub fn GameFile.open(name: Str, max_bytes: Size) -> (GameFile, Text) {
 
 // Saves the text, and makes that file the game's if it worked. Returns the answer to `save`.
 pub fn GameFile.save_as(edit self, name: Str, text: Str) -> Text {
+  // Only the game's own file is replaced, and another becomes the game's only by being created.
+  claim before GameFile.update(file, _) { file == old self and file.name == name }
+  claim self == old self or (@name == name and io.save_new returned _)
+
   if @name == name { return @update(text) else "Saved to {name}." }
   io.save_new(path_of(name), text) catch e {
     if e.reason is :exists { return "{name} already exists. Choose another name." }
@@ -28,6 +32,14 @@ pub fn GameFile.save_as(edit self, name: Str, text: Str) -> Text {
 
 // Brings the file up to date, if there is one. Returns what to tell the player if that failed.
 pub fn GameFile.update(self, text: Str) -> Text? {
+  // The whole text replaces the game's file in one step, and a failure is never kept quiet.
+  claim before io.save(path, contents, durable) {
+    @name is some(own) and path == path_of(own) and contents == text.bytes and durable
+  }
+
+  claim (result is none) == (@name is none or io.save returned _)
+  claim never uses files except [io.save]
+
   name = try @name
   io.save(path_of(name), text) catch e { return complaint(name, e) }
   none

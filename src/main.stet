@@ -10,6 +10,9 @@ import ./saved_game { BadLine, Header }
 import ./session { Session }
 import ./treaty { Estate }
 
+// Nothing is written except a file whose name was free, and the game's own file.
+claim never uses files except [files.read, io.save_new, GameFile.update]
+
 // The River Is the Border: a duel for land beside a river that won't stay put.
 // As you play, "save FILE" keeps the game in a file, and "undo" takes back a season.
 data Options {

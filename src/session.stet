@@ -31,9 +31,24 @@ pub type Session {
   file: GameFile = GameFile.unsaved(),
   pub readonly has_quit: Bool = false,
 }
+  // The game is what the seasons' orders made of the seed's valley, and each order was allowed.
+  claim @past.size == @game.seasons_played
+  claim every at in 0..@past.size { @past[at].start.seasons_played == at }
+  claim (if @past.is_empty() { @game } else { @past[0].start }) == survey.new_game(@seed)
+  claim every at in 0..@past.size {
+    @past[at].led_to(if at + 1 == @past.size { @game } else { @past[at + 1].start })
+  }
 
 // A season that has been played: the game as it began, its orders, and what was told of it.
 data Season { start: Game, orders: Orders, story: List<Text> }
+
+spec fn Season.led_to(self, next: Game) -> Bool {
+  not @start.is_over()
+    and @start.allows(:north, @orders.north)
+    and @start.allows(:south, @orders.south)
+    and @start.after(@orders) returns _
+    and @start.after(@orders) == next
+}
 
 pub fn Session.start(header: Header, style: Style = :plain) -> Session {
   Header { seed, player, foresight, undone } = header
@@ -163,9 +178,22 @@ fn Session.undo(edit self) -> List<Text> {
 }
 
 fn Session.take_back(edit self) {
+  proved require not @past.is_empty()
+
   last = @past.pop() else panic("a season has been played")
   @game = last.start
   @undone += 1
+}
+
+// The game never calls this. Taking a season back leaves nothing of it, apart from the count.
+pub fn undo_restores(before: Session, order: Order?) -> Bool {
+  proved require not before.game.is_over() and before.game.allows(before.player, order)
+  claim result
+
+  var session = copy before
+  _ = session.play_season(order)
+  session.take_back()
+  session == Session { ..before, undone: before.undone + 1 }
 }
 
 fn Session.header(self) -> Header {
