@@ -97,6 +97,20 @@ game's end. You've then seen your rival's order, so the verdict says how many se
   that came to a gain or a loss, and ± if it came back. No other mark hides a !.
   Choosing those floods, and putting each field in its place on the map, are only tested.
 
+**Saving, resuming and taking back**
+- Playing a season and taking it back gives exactly the game before it, with the same history, and
+  adds 1 to the count. What `undo` prints is only tested.
+- New, resumed or taken back, a game is always what its seasons' orders made of its seed's valley,
+  and each of those orders was allowed. So no file can bring about a season that the rules forbid.
+- A game that resumes has the settings and every pair of orders that were read from its file. Games
+  with the same seed and orders have the same river, land, timber and floods in every season. That
+  a file reads back as it was written, that a good one is accepted, and which line is blamed in a bad
+  one, are only tested.
+- The program writes a file in just two ways: it creates one whose name is free, or it replaces the
+  game's own file whole. `save` changes which file that is only if it created the new one. That each
+  season and undo is written, and that a kill, a power cut or a full disk leaves a whole game, are only
+  tested.
+
 ## What's only tested
 
 Besides the parts named above:

@@ -40,6 +40,8 @@ fn season_line(orders: Orders) -> Text {
 pub fn lines_of(text: Str) -> List<Str> { text.trim_suffix("\r").lines() }
 
 pub fn parse_header(lines: [Str]) -> Header {
+  claim if succeeds { lines.size >= header_line_count }
+
   if lines.first() != heading { fail expected(1, "\"{heading}\"") }
   seed = number_after("seed ", lines.get(1), Int.min_value(), Int.max_value())
     else fail expected(2, "seed and a number")

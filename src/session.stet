@@ -1,4 +1,6 @@
 // A player's game against the computer. It takes whole lines, and answers with whole lines.
+part proofs/retracing
+
 import ./command { Command }
 import ./computer { Foresight }
 import ./game { Game, Orders }
@@ -58,8 +60,25 @@ pub fn Session.start(header: Header, style: Style = :plain) -> Session {
 // Plays a file's seasons again as they're written, whatever the computer would have chosen. Fails
 // at the first bad line.
 pub fn Session.resume(lines: [Str], take file: GameFile, style: Style = :plain) -> Session {
-  var session = Session { ..Session.start(saved_game.parse_header(lines), style), file }
+  // The session has the file's header and every one of its seasons, as written.
+  spec first = saved_game.header_line_count
+  claim if succeeds {
+    saved_game.parse_header(lines) returns written
+      and result.header() == written
+      and result.past.size == lines.size - first
+      and every at in 0..result.past.size {
+        saved_game.parse_season(lines[first + at]) == result.past[at].orders
+      }
+  }
+
+  header = saved_game.parse_header(lines)
+  var session = Session { ..Session.start(header, style), file }
   for at in saved_game.header_line_count..lines.size {
+    invariant session.header() == header and session.past.size == at - first
+    invariant every done in 0..session.past.size {
+      saved_game.parse_season(lines[first + done]) == session.past[done].orders
+    }
+
     number = at + 1
     if session.game.is_over() { fail BadLine { number, problem: "the game is already over" } }
     orders = saved_game.parse_season(lines[at])
@@ -183,17 +202,6 @@ fn Session.take_back(edit self) {
   last = @past.pop() else panic("a season has been played")
   @game = last.start
   @undone += 1
-}
-
-// The game never calls this. Taking a season back leaves nothing of it, apart from the count.
-pub fn undo_restores(before: Session, order: Order?) -> Bool {
-  proved require not before.game.is_over() and before.game.allows(before.player, order)
-  claim result
-
-  var session = copy before
-  _ = session.play_season(order)
-  session.take_back()
-  session == Session { ..before, undone: before.undone + 1 }
 }
 
 fn Session.header(self) -> Header {

@@ -4,7 +4,7 @@ import ./map { mark_on, symbols_on }
 import ./samples { bare_terrain, field_named, game_on, game_with_h3_lost_in, oxbow, straight }
 import ./terrain { Flood, Soil, Work, ditch_strength, wall_strength }
 
-// A session in any valley, even one that no seed gives. It's not for saving.
+// A session in any valley, even one that no seed gives. Its seed is wrong, so don't save it.
 fn Session.new(take game: Game, player: Estate, foresight: Foresight) -> Session {
   Session { seed: 0, player, foresight, style: :plain, game }
 }
