@@ -18,6 +18,7 @@ pub fn GameFile.open(name: Str, max_bytes: Size) -> (GameFile, Text) {
 pub fn GameFile.save_as(edit self, name: Str, text: Str) -> Text {
   // Only the game's own file is replaced, and another becomes the game's only by being created.
   claim before GameFile.update(file, _) { file == old self and file.name == name }
+  claim before io.save_new(path, contents, _) { path == path_of(name) and contents == text.bytes }
   claim self == old self or (@name == name and io.save_new returned _)
 
   if @name == name { return @update(text) else "Saved to {name}." }

@@ -17,6 +17,7 @@ pub proof fn the_seed_and_orders_decide_the_game(a: Session, b: Session) {
   require a.is_recorded_like(b)
   claim a.game == b.game
   claim every at in 0..a.past.size { a.past[at].start == b.past[at].start } by {
+    // Each season began alike because the one before it did.
     seasons_agree(a, b, at)
   }
 
