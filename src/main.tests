@@ -449,6 +449,9 @@ test "if two runs share a file, it has one's whole game, and the last to write w
   with_tool(() => {
     write_file("a.txt", duel_after(4))
     games = [start_game("--resume a.txt"), start_game("--resume a.txt")]
+
+    // Each step of a save may be resumed late, and together those mustn't outlast `ask`.
+    sim.set_max_delay(10ms)
     simulate(except: sim.FaultKind.all, () => {
       _ = tasks.map_index(2, at => ask(games[at], ["dig D5", "wait"][at]))
     })
