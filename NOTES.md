@@ -1,7 +1,10 @@
 # Notes
 
 ## Open questions
-None.
+- Is a second line all right in the answer to `foresight N`? The ticket gives it one sentence, and has N
+  count from this season's order. But after a prompt that listed six floods, `foresight 10` would then
+  let the computer plan by four that I haven't seen, against rule 8. So where N makes that list longer,
+  the sentence is followed by the new "Floods to come" line.
 
 ## Rules that must always hold
 1. The river is one connected course from source to mouth, and never touches itself.
@@ -13,11 +16,15 @@ None.
 6. The maps show every field that I gain or lose, and mark no other as gained or lost.
 7. A field that's a neck on the map when I give my order never creeps in the coming flood, so it
    can't change hands in it.
-8. The computer's order never depends on a flood that my prompt hasn't shown.
+8. The computer's order never depends on a flood that my prompt hasn't shown, counting the list
+   that `foresight N` adds to it.
 9. A resumed game is exactly the game that I left, and `undo` gives exactly the game before that
-   season, apart from the count of seasons taken back.
+   season, apart from the count of seasons taken back, and the foresight, which stays as I last set it.
 10. No file can bring about a season that the rules forbid.
 11. However the program stops, my file holds a whole game, and saving never overwrites another file.
+12. Changing the foresight alters no season that's been played, and no field, timber or flood.
+13. From then on, the computer chooses just as one that had always had that foresight would in the same
+    position.
 
 ## Other rules
 src/rules.txt has the rules that the player is told. These are the rest.
@@ -43,9 +50,15 @@ src/rules.txt has the rules that the player is told. These are the rest.
 - A field that only becomes a neck during a flood gives way as a cutoff, in its ordinary turn.
 - If several stretches strike a field, the one furthest upstream that still flows decides when its
   turn comes, and which field faced it.
-- The size of every flood is fixed by the seed. The prompt shows the next six, or as many as
-  `--foresight` says if that's more, or all that are left if that's fewer. The line ends with
+- The size of every flood is fixed by the seed. The prompt shows the next six, or as many as the
+  computer now looks ahead if that's more, or all that are left if that's fewer. The line ends with
   ", ..." if more floods follow, and with "." if none do.
+- `foresight N` answers "North now looks N floods ahead.", even if N was already set, or fewer floods
+  are left. It adds the "Floods to come" line exactly when that's longer than with the number that N
+  replaces, even if an earlier setting had shown those floods.
+- N is read like the number in `map 3`, so `02` and `+2` mean 2. Anything but one number from 1 to 16
+  changes nothing. `foresight` has no short form, since `f` is `forecast`.
+- A change of foresight isn't counted as an undo, and neither `history` nor the verdict mentions it.
 - The computer's projections, and the player's forecasts and hints, suppose that nobody else acts.
   The player's always look four floods ahead.
 - The computer waits unless an order looks better. Of equally good orders, it takes the one nearest
@@ -65,11 +78,12 @@ src/rules.txt has the rules that the player is told. These are the rest.
   counted, and a count above 0 ends the verdict's line, even in a draw.
 - The count goes up to 9223372036854775807, which only an edited file can reach. There `undo` is
   refused, since it couldn't be counted.
-- The game's file is written by `save`, and after each season and each undo, before the answer is
-  printed. Nothing else writes it, not even opening it or quitting.
-- If a write fails, the answer begins "Couldn't save to FILE: " and the reason. The season or undo
-  stands, and the next one tries again. A refused or failed `save` leaves the game with the file that
-  it had.
+- The game's file is written by `save`, and after each season, each undo and each `foresight N`, even
+  with the same number, before the answer is printed. Nothing else writes it, not even opening it or
+  quitting. It has the present foresight, and no earlier one.
+- If a write fails, the answer begins "Couldn't save to FILE: " and the reason. The season, undo or
+  foresight stands, and the next one tries again. A refused or failed `save` leaves the game with the
+  file that it had.
 - `save` takes any path, as it's typed, so `~` isn't expanded. It refuses a name that anything has,
   even a folder or a broken link, unless it's the name of the game's file, spelled the same. So
   `./a.txt` is refused when the game's file is `a.txt`.
