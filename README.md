@@ -28,6 +28,11 @@ river, and leaves the old border behind. Whoever holds more fields after 16 seas
 
 Each prompt lists the next six floods, or as many as the computer looks ahead if that's more.
 
+If your rival is too strong or too weak, `foresight 2` sets how many floods it looks ahead, from 1 to
+16, starting with its order for this season. That takes no time, and `undo` leaves it as you set it. If
+your rival would now see more floods than the prompt listed, the answer lists them too. `foresight`
+alone tells you the number. Your own forecasts and hints always look four floods ahead.
+
 Type `rules` for the treaty, and `help` for the commands. With `--seed 7`, try this opening:
 
     banks                     (what the next flood will wear)

@@ -1,4 +1,5 @@
 // Reads a line that the player typed.
+import ./computer { Foresight }
 import ./grid { Field }
 import ./terrain { Order, Work }
 
@@ -12,6 +13,8 @@ pub type Command =
   | past_map(Int)
   | changes
   | history
+  | foresight
+  | set_foresight(Foresight)
   | undo
   | save(Text)
   | rules
@@ -23,6 +26,7 @@ pub table Mistake | message: Str {
   no_field        | "Name one field from A1 to R10, as in: dig F4"
   no_season       | "Give a season by its number, as in: map 3"
   no_file         | "Name a file, as in: save duel.txt"
+  no_foresight    | "Give a number from 1 to 16, as in: foresight 2"
 }
 
 pub const help = """
@@ -42,6 +46,8 @@ pub const help = """
     changes           map the gains and losses since the treaty was signed
     history           retell every season
     rules             explain the treaty and the river
+    foresight         say how many floods the computer looks ahead
+    foresight 2       change that, from this season on (1 to 16)
     undo              take back the last season (the verdict says how often you did)
     save duel.txt     keep the game in this file, which then stays up to date
                       (to go on with it later, start with --resume duel.txt)
@@ -61,6 +67,8 @@ pub fn parse(line: Str) -> Command {
     ["map" | "m", number] => :past_map(number.to_int() else fail Mistake.no_season)
     ["changes"] => :changes
     ["history"] => :history
+    ["foresight"] => :foresight
+    ["foresight", ..] => :set_foresight(parse_foresight(words[1..]))
     ["undo"] => :undo
     ["save"] => fail Mistake.no_file
     ["save", ..] => :save(line.trim()["save".size..].trim())
@@ -91,4 +99,10 @@ pub fn parse_order(words: [Str]) -> Order? {
 fn parse_field(words: [Str]) -> Field {
   [name] = words else fail Mistake.no_field
   Field.parse(name) else fail Mistake.no_field
+}
+
+fn parse_foresight(words: [Str]) -> Foresight {
+  [digits] = words else fail Mistake.no_foresight
+  number = digits.to_int() else fail Mistake.no_foresight
+  Foresight.of(number) else fail Mistake.no_foresight
 }

@@ -35,3 +35,17 @@ test "a file's name is the rest of the line, trimmed, with its capitals and inne
   expect parse(each("save", " Save  ")) fails :no_file
   expect parse("saved.txt") fails :unknown
 }
+
+test "foresight stands alone, or takes one number from 1 to 16" {
+  expect parse(each("foresight", " Foresight \r")) == :foresight
+  for number in 1..=16 {
+    expect parse("FORESIGHT\t{number} ") == :set_foresight(number)
+  }
+
+  for two in ["02", "+2"] { expect parse("foresight {two}") == :set_foresight(2) }
+  for rest in ["0", "17", "-1", "two", "2 3", "2.0", "2 floods", "99999999999999999999"] {
+    expect parse("foresight {rest}") fails :no_foresight
+  }
+
+  expect parse("foresight2") fails :unknown
+}

@@ -462,3 +462,86 @@ test "if two runs share a file, it has one's whole game, and the last to write w
     expect read_file("a.txt") == duel
   })
 }
+
+test "the foresight can be asked for, and a new one decides this season's order" with scenarios {
+  with_tool(() => {
+    game = start_game("--seed 194")
+    expect ask(game, "help").contains("foresight 2")
+    expect ask(game, "foresight") == "North looks 4 floods ahead.\n"
+    for _ in 0..2 {
+      expect ask(game, "foresight 1") == "North now looks 1 flood ahead.\n"
+    }
+
+    expect ask(game, "foresight") == "North looks 1 flood ahead.\n"
+    expect has_in_order(ask(game, "wait"), ["North waited. South waited.", "Season 2 of 16."])
+  })
+}
+
+test "a new foresight changes the rest of the game, and none of its past" with scenarios {
+  with_tool(() => {
+    game = start_game("--seed 194")
+    for _ in 0..2 { _ = ask(game, "wait") }
+    questions = ["hint", "forecast", "history", "changes", "map"]
+    answers = questions.map(line => ask(game, line))
+    expect answers[0] == "In your place, the computer would reinforce O7.\n"
+    expect ask(game, "FORESIGHT 1") == "North now looks 1 flood ahead.\n"
+    expect questions.map(line => ask(game, line)) == answers
+
+    for _ in 0..13 { _ = ask(game, "wait") }
+    expect ask(game, "wait")
+      .contains("\nThe treaty has run its term. North wins by 110 fields to 70.\n")
+    expect ask(game, "foresight 3") == "North now looks 3 floods ahead.\n"
+    expect run_command("--seed 194", input: "wait\n".repeat(16)).stdout
+      .contains("111 fields to 69.")
+  })
+}
+
+test "after an undo, the computer chooses again by the foresight that was last set" with scenarios {
+  with_tool(() => {
+    game = start_game("--seed 194")
+    for _ in 0..4 { _ = ask(game, "wait") }
+    expect ask(game, "wait").contains("North cleared the trees at F6. South waited.")
+    for line in ["foresight 5", "undo"] { _ = ask(game, line) }
+    expect ask(game, "foresight") == "North looks 5 floods ahead.\n"
+    expect has_in_order(ask(game, "wait"), [
+      "North dug a ditch at B4. South waited.",
+      "North has 92 fields and 0 timber. South has 88 fields and 4 timber.",
+    ])
+  })
+}
+
+test "South's foresight can be lowered, and the prompt then shows six floods" with scenarios {
+  with_tool(() => {
+    options = "--seed 7 --estate north --foresight 8"
+    game = start_game(options)
+    expect ask(game, "foresight 2") == "South now looks 2 floods ahead.\n"
+    expect has_in_order(ask(game, "wait"), [
+      "North waited. South built a wall at C7.",
+      "\nFloods to come: high, great, high, low, high, great, ...\n",
+    ])
+    expect run_command(options, input: "wait\n").stdout.contains("South built a wall at L7.")
+  })
+}
+
+test "a foresight that reaches past the prompt's floods shows them" with scenarios {
+  with_tool(() => {
+    game = start_game("--seed 194")
+    expect ask(game, "foresight 6") == "North now looks 6 floods ahead.\n"
+    expect ask(game, "foresight 7")
+      == "North now looks 7 floods ahead.\n"
+        + "Floods to come: low, great, high, low, high, high, high, ...\n"
+    expect ask(game, "foresight 7") == "North now looks 7 floods ahead.\n"
+  })
+}
+
+test "a wrong foresight changes nothing" with scenarios {
+  with_tool(() => {
+    game = start_game("--seed 194")
+    for rest in ["0", "17", "-1", "two", "2 3", "99999999999999999999"] {
+      expect ask(game, "foresight {rest}") == "Give a number from 1 to 16, as in: foresight 2\n"
+    }
+
+    expect ask(game, "wait").contains("North built a wall at M4. South waited.")
+    expect file_names() == []
+  })
+}

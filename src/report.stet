@@ -21,6 +21,8 @@ pub fn coming_floods(game: Game, floods_shown: Size) -> Text {
   "Floods to come: {names}{if floods.size > floods_shown { ", ..." } else { "." }}"
 }
 
+pub fn floods_ahead(count: Int) -> Text { "{count.with_noun("flood", "floods")} ahead" }
+
 pub fn season_title(game: Game) -> Text { "Season {game.seasons_played + 1} of {season_count}" }
 
 pub fn verdict(game: Game) -> Text {

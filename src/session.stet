@@ -118,6 +118,8 @@ pub fn Session.respond(edit self, line: Str) -> List<Text> {
     } else {
       @past.flat_map(season => season.story)
     }
+    :foresight => ["{@player.rival().title} looks {report.floods_ahead(@foresight)}."]
+    :set_foresight(foresight) => @set_foresight(foresight)
     :undo => @undo()
     :save(name) => [@file.save_as(name, @saved_text())]
     :rules => rules.lines().map(rule => copy rule)
@@ -202,6 +204,16 @@ fn Session.take_back(edit self) {
   last = @past.pop() else panic("a season has been played")
   @game = last.start
   @undone += 1
+}
+
+fn Session.set_foresight(edit self, foresight: Foresight) -> List<Text> {
+  // The computer mustn't plan this season's order by floods that the player hasn't been shown.
+  sees_unshown_floods = min(foresight, @game.seasons_left()) > @floods_shown()
+  @foresight = foresight
+
+  var lines: List<Text> = ["{@player.rival().title} now looks {report.floods_ahead(foresight)}."]
+  if sees_unshown_floods { lines.push(report.coming_floods(@game, @floods_shown())) }
+  lines
 }
 
 fn Session.header(self) -> Header {

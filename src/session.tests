@@ -144,7 +144,10 @@ test "commands that take no time describe the game as it stands, and change noth
   expect session.respond("map").has(map.key(:north)[2])
   expect session.respond("rules").join("\n") == rules.trim_end()
   expect session.respond("help").join("\n") == command.help
-  for line in ["hint", "forecast", "map 1", "changes", "history"] { _ = session.respond(line) }
+  for line in ["hint", "forecast", "map 1", "changes", "history", "foresight"] {
+    _ = session.respond(line)
+  }
+
   expect session == before
 }
 
@@ -477,4 +480,44 @@ test "the first bad line is the one that's named, whatever is wrong with later o
     number: 7,
     ..,
   }
+}
+
+test "the computer looks as far ahead as it was last told to, from this season on" {
+  (first, foresight) = (each(1, 16), each(1..=16))
+  for (season, does_wait) in [(foresight, false), (foresight + 1, true)] {
+    var session = Session.new(game_with_h3_lost_in(season), :south, first)
+    _ = session.respond("foresight {foresight}")
+    expect session.respond("wait").has("North waited. South waited.") == does_wait
+  }
+}
+
+test "foresight N lists the floods to come if the computer would otherwise see more than I do" {
+  (first, seasons) = (each(1, 6, 7, 12, 16), each(0, 9, 10, 15))
+  var before = Session.new(game_on(bare_terrain(straight)), :south, 1)
+  for _ in 0..seasons { _ = before.respond("wait") }
+  before.foresight = first
+  listed = floods_listed(before.respond("map"))
+  for foresight in 2..=16 {
+    var session = copy before
+    answer = session.respond("foresight {foresight}")
+    expect answer[0] == "North now looks {foresight} floods ahead."
+    expect session == Session { ..before, foresight }
+
+    seen = min(foresight, 16 - seasons)
+    if seen > listed {
+      expect answer.size == 2 and floods_listed(answer) == seen
+      expect session.respond("map").has(answer[1])
+    } else {
+      expect answer.size == 1
+    }
+  }
+}
+
+test "undo keeps the foresight, and its prompt lists the floods for it" {
+  var session = on_straight_river()
+  for _ in 0..16 { _ = session.respond("wait") }
+  expect session.respond("foresight 16") == ["North now looks 16 floods ahead."]
+  expect session.respond("map").has("The treaty has run its term, and it's a draw.")
+  for left in 1..=16 { expect floods_listed(session.respond("undo")) == left }
+  expect session == Session { ..on_straight_river(), foresight: 16, undone: 16 }
 }
