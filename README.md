@@ -41,8 +41,8 @@ Type `rules` for the treaty, and `help` for the commands. With `--seed 7`, try t
     changes                   (every field that has changed hands so far)
 
 `save duel.txt` keeps the game in that file, as plain text. From then on the file is brought up to date
-after every season and every undo. `save` refuses the name of any other file that exists. Saving under
-a new name leaves the old file as it stands, and a game that's never saved writes nothing.
+after every season, undo and `foresight N`. `save` refuses the name of any other file that exists. Saving
+under a new name leaves the old file as it stands, and a game that's never saved writes nothing.
 
 `--resume duel.txt` goes on with a saved game, and keeps that file up to date in turn. It takes no other
 option. A damaged file, or one with an order that the rules forbid, is refused with the number of its

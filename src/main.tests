@@ -545,3 +545,51 @@ test "a wrong foresight changes nothing" with scenarios {
     expect file_names() == []
   })
 }
+
+test "a new foresight is in the file by the time it's answered, and is resumed" with scenarios {
+  with_tool(() => {
+    game = start_game("--seed 194")
+    for _ in 0..4 { _ = ask(game, "wait") }
+    for line in ["save a.txt", "foresight 2"] { _ = ask(game, line) }
+    game.signal(:kill)
+    expect read_file("a.txt") == duel_after(4).replace("foresight 4", "foresight 2")
+
+    resumed = start_game("--resume a.txt")
+    expect ask(resumed, "foresight") == "North looks 2 floods ahead.\n"
+    expect ask(resumed, "wait").contains("North cleared the trees at E2. South waited.")
+  })
+}
+
+test "only a foresight that's set is written, and it stands if that fails" with scenarios {
+  with_tool(() => {
+    game = start_game("--seed 194")
+    _ = ask(game, "save a.txt")
+    scenarios.set_disk_fault(:full)
+    complaint = "Couldn't save to a.txt: the disk is full.\n"
+    expect ask(game, "foresight 7")
+      .starts_with("{complaint}North now looks 7 floods ahead.\nFloods to come: ")
+    expect ask(game, "foresight 1") == "{complaint}North now looks 1 flood ahead.\n"
+
+    scenarios.set_disk_fault(:ok)
+    expect ask(game, "foresight") == "North looks 1 flood ahead.\n"
+    _ = ask(game, "foresight 17")
+    expect read_file("a.txt") == duel_after(0)
+    expect ask(game, "foresight 1") == "North now looks 1 flood ahead.\n"
+    expect read_file("a.txt") == duel_after(0).replace("foresight 4", "foresight 1")
+  })
+}
+
+test "whatever fails, the file has the old foresight or the new, and the new if nothing was said"
+    with scenarios {
+  with_tool(() => {
+    write_file("a.txt", duel)
+    var shown = ""
+    simulate(() => {
+      shown = run_command("--resume a.txt", input: "foresight 2\n").stdout
+    })
+
+    is_changed = read_file("a.txt") == duel.replace("foresight 4", "foresight 2")
+    expect is_changed or read_file("a.txt") == duel
+    expect is_changed or not shown.contains("(or help)\nNorth now looks 2 floods ahead.")
+  })
+}

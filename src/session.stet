@@ -211,7 +211,8 @@ fn Session.set_foresight(edit self, foresight: Foresight) -> List<Text> {
   sees_unshown_floods = min(foresight, @game.seasons_left()) > @floods_shown()
   @foresight = foresight
 
-  var lines: List<Text> = ["{@player.rival().title} now looks {report.floods_ahead(foresight)}."]
+  var lines = @update_file()
+  lines.push("{@player.rival().title} now looks {report.floods_ahead(foresight)}.")
   if sees_unshown_floods { lines.push(report.coming_floods(@game, @floods_shown())) }
   lines
 }

@@ -442,15 +442,16 @@ fn resumed(text: Str) -> Session {
   Session.resume(saved_game.lines_of(text), GameFile.unsaved())
 }
 
-// A step is an undo, or a wait, or picks one of the orders that are allowed.
-type Step = undo | wait | work(u8)
+// A step is an undo, a wait or a new foresight, or picks one of the orders that are allowed.
+type Step = undo | wait | foresight(Foresight) | work(u8)
 
-test "a resumed game is the game that was left" (seed: Int, player: Estate, steps: [Step; 24]) {
+test "a resumed game is the game that was left" (seed: Int, player: Estate, steps: [Step; 32]) {
   var session = Session.start(Header { seed, player, foresight: 1 })
   for step in steps {
     allowed = session.game.allowed_orders(player)
     _ = session.respond(match step {
       :undo => "undo"
+      :foresight(floods) => "foresight {floods}"
       :work(pick) if allowed.size > 0 => command.order_text(allowed[Int(pick) % allowed.size])
       else => "wait"
     })

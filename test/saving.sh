@@ -30,6 +30,22 @@ test "$(tail -n +6 keep/a.txt)" = "$(printf 'reinforce M4, wait\nreinforce C4, w
 echo quit >&3
 wait $!
 
+# A new foresight stands while the folder is away, and the next season writes it.
+rm keep/a.txt
+mkfifo orders2 replies2
+timeout 60 "$PROGRAM" --seed 194 < orders2 > replies2 &
+exec 3> orders2 4< replies2
+ask 'save keep/a.txt' 'Saved to keep/a.txt.'
+mv keep away
+ask 'foresight 1' 'North now looks'
+test "$(cat answer)" = "Couldn't save to keep/a.txt: no such file or folder.
+North now looks 1 flood ahead."
+mv away keep
+ask wait 'Season 2 of 16'
+test "$(tail -n +4 keep/a.txt)" = "$(printf 'foresight 1\nundone 0\nwait, wait')"
+echo quit >&3
+wait $!
+
 # Any path can be saved to and resumed, even one that isn't text.
 for name in "$PWD/whole path.txt" ../above.txt "$(printf 'caf\351')"; do
   (
