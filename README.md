@@ -97,6 +97,14 @@ game's end. You've then seen your rival's order, so the verdict says how many se
 - The computer's order doesn't depend on any flood beyond its foresight, and the prompt is told to
   list at least that many. Printing that list is only tested.
 
+**Changing the foresight**
+- Setting it changes nothing else: no season that's been played, no field, timber or flood, and not the
+  count of undos. Reading the number that you typed is only tested.
+- The computer then gives the same order as one that already had that foresight, in the same position.
+- If it now sees more floods than the prompt was told to list, the answer ends with a list of that
+  many. The wording of the answer and of that list is only tested.
+- Playing a season, setting the foresight and taking the season back leaves the new foresight.
+
 **Maps**
 - A field has a +, - or ± exactly when it changed hands in a flood that the map covers: + or - if
   that came to a gain or a loss, and ± if it came back. No other mark hides a !.
@@ -113,8 +121,8 @@ game's end. You've then seen your rival's order, so the verdict says how many se
   one, are only tested.
 - The program writes a file in just two ways: it creates one whose name is free, or it replaces the
   game's own file whole. `save` changes which file that is only if it created the new one. That each
-  season and undo is written, and that a kill, a power cut or a full disk leaves a whole game, are only
-  tested.
+  season, undo and new foresight is written, and that a kill, a power cut or a full disk leaves a whole
+  game, are only tested.
 
 ## What's only tested
 
@@ -123,7 +131,7 @@ Besides the parts named above:
   moves the river, which is tested on examples and on random courses.
 - That neither bank is favored: with north and south swapped, a game has the opposite result, and
   the computer gives the same orders.
-- That the computer sees exactly as many floods ahead as `--foresight` says, and wins more by looking
-  further.
+- That the computer sees exactly as many floods ahead as `--foresight` or `foresight N` says, and wins
+  more by looking further.
 - Which fields are stranded or marked `!`, and the rest of the map.
 - The options, commands, reports, forecasts, hints, color and drawing of new valleys.

@@ -1,5 +1,5 @@
 // A player's game against the computer. It takes whole lines, and answers with whole lines.
-part proofs/retracing
+part proofs/retracing, proofs/new_foresight
 
 import ./command { Command }
 import ./computer { Foresight }
@@ -207,7 +207,14 @@ fn Session.take_back(edit self) {
 }
 
 fn Session.set_foresight(edit self, foresight: Foresight) -> List<Text> {
-  // The computer mustn't plan this season's order by floods that the player hasn't been shown.
+  // Nothing else changes: not the game, its past seasons or the count of undos.
+  spec before = old self
+  claim self == Session { ..before, foresight }
+
+  // The computer gets to see no flood unless the prompt listed it, or this answer does.
+  claim min(foresight, @game.seasons_left()) <= before.floods_shown()
+    or result.last() == report.coming_floods(@game, foresight)
+
   sees_unshown_floods = min(foresight, @game.seasons_left()) > @floods_shown()
   @foresight = foresight
 
