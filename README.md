@@ -53,13 +53,16 @@ game's end. You've then seen your rival's order, so the verdict says how many se
 
 ## What's proved
 
+The proofs cover the rules, and not the code that reads your commands and prints the answers. So it's
+only tested that a command does the right thing with what you typed, and that its answer is right.
+Crashes are ruled out only where that's said below.
+
 **The river**
 - It's always one connected course from source to mouth, and never touches itself.
-- Working out a flood's wear and moves can't crash, whatever shape the river has. Elsewhere, as in
-  the rest of a season and its report, the proofs only cover calls that return.
-- A move counts as creep exactly when the only river that it dries up touched that one field. A
-  flood reports every move as the creep or cutoff that it was, and leaves the river where those moves
-  took it. Which bank a field ends up on is only tested.
+- Working out a flood's wear and moves can't crash, whatever shape the river has.
+- When a field gives way, that's creep if the river moves only around that field, and a cutoff if it
+  leaves a loop behind. A flood records each move as the kind that it was, and leaves the river where
+  those moves took it. Finding which bank a field is on is only tested, here and under Orders.
 
 **The land**
 - Every field has exactly one owner, so the two estates' counts always add up to the whole valley.
@@ -85,24 +88,22 @@ game's end. You've then seen your rival's order, so the verdict says how many se
 
 **Orders**
 - An order is allowed exactly when the field is yours, on your own bank and not rock, it suits the
-  work, and you have the timber. Finding which bank a field is on is only tested.
+  work, and you have the timber.
 - No season is played with an order that isn't allowed, whether it's yours or the computer's. Each
   estate pays 2 timber for its own wall or 1 for its ditch, and gets 3 for clearing.
 - The computer chooses from the game as the season began, so its order can't depend on yours.
-- A projection plays the real rules, a flood at a time, with the order in its first season and no
-  orders after that.
-- At its foresight, no order on its list scores better than the one it takes, and it acts only if
-  that beats waiting. Of equals, it takes the first. The scoring, and that the list leaves no order
-  out, are only tested.
-- The computer's order doesn't depend on any flood beyond its foresight, and the prompt is told to
-  list at least that many. Printing that list is only tested.
+- When it looks ahead, it plays the real rules, with the order that it's trying and no other orders.
+- It takes the best-scoring order on its list, or the first of equals, and acts only if that beats
+  waiting. The scoring, and that the list has every allowed order, are only tested.
+- Its order doesn't depend on any flood beyond its foresight. That you're shown all of the floods that
+  it sees is only tested.
 
 **Changing the foresight**
 - Setting it changes nothing else: no season that's been played, no field, timber or flood, and not the
-  count of undos. Reading the number that you typed is only tested.
+  count of undos.
 - The computer then gives the same order as one that already had that foresight, in the same position.
-- If it now sees more floods than the prompt was told to list, the answer ends with a list of that
-  many. The wording of the answer and of that list is only tested.
+- If it now sees more floods than a prompt would have listed, the answer ends with a new list. Which
+  floods that list names, and how many, are only tested.
 - Playing a season, setting the foresight and taking the season back leaves the new foresight.
 
 **Maps**
@@ -112,17 +113,19 @@ game's end. You've then seen your rival's order, so the verdict says how many se
 
 **Saving, resuming and taking back**
 - Playing a season and taking it back gives exactly the game before it, with the same history, and
-  adds 1 to the count. What `undo` prints is only tested.
+  adds 1 to the count of undos.
 - New, resumed or taken back, a game is always what its seasons' orders made of its seed's valley,
   and each of those orders was allowed. So no file can bring about a season that the rules forbid.
-- A game that resumes has the settings and every pair of orders that were read from its file. Games
-  with the same seed and orders have the same river, land, timber and floods in every season. That
-  a file reads back as it was written, that a good one is accepted, and which line is blamed in a bad
-  one, are only tested.
+- A game that resumes has the settings and every pair of orders that were read from its file. That a
+  file reads back as it was written, that a good one is accepted, and which line is blamed in a bad
+  one, are only tested. A file that has lost whole seasons from its end resumes as an earlier game.
+- Games with the same seed and orders have the same river, land, timber and floods in every season.
 - The program writes a file in just two ways: it creates one whose name is free, or it replaces the
-  game's own file whole. `save` changes which file that is only if it created the new one. That each
-  season, undo and new foresight is written, and that a kill, a power cut or a full disk leaves a whole
-  game, are only tested.
+  game's own file whole. The game knows its file only by name, so if you put another file there while
+  it's running, that one is overwritten with no warning.
+- `save` moves the game to another file only if it created that file. That a resumed game writes to the
+  file that you named, that each season, undo and new foresight is written, and that a kill, a power
+  cut or a full disk leaves a whole game, are only tested.
 
 ## What's only tested
 
@@ -132,6 +135,6 @@ Besides the parts named above:
 - That neither bank is favored: with north and south swapped, a game has the opposite result, and
   the computer gives the same orders.
 - That the computer sees exactly as many floods ahead as `--foresight` or `foresight N` says, and wins
-  more by looking further.
+  more land by looking four floods ahead than one.
 - Which fields are stranded or marked `!`, and the rest of the map.
 - The options, commands, reports, forecasts, hints, color and drawing of new valleys.
