@@ -1,11 +1,5 @@
 # Notes
 
-## Open questions
-- Is a second line all right in the answer to `foresight N`? The ticket gives it one sentence, and has N
-  count from this season's order. But after a prompt that listed six floods, `foresight 10` would then
-  let the computer plan by four that I haven't seen, against rule 8. So where N makes that list longer,
-  the sentence is followed by the new "Floods to come" line.
-
 ## Rules that must always hold
 1. The river is one connected course from source to mouth, and never touches itself.
 2. Every field has exactly one owner.
