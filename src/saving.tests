@@ -1,0 +1,47 @@
+// What the player sees, and what the files hold, when a game's writes go wrong.
+import io
+import system { FakeDisk }
+import ./saved_game { Header }
+import ./session { Session }
+
+with Fs, Disk, FileInfo, FileControl = FakeDisk.new()
+
+fn unsaved_game() -> Session {
+  Session.start(Header { seed: 194, player: :south, foresight: 4 })
+}
+
+fn game_saved_as(name: Str) -> Session {
+  var game = unsaved_game()
+  expect game.respond("save {name}") == ["Saved to {name}."]
+  game
+}
+
+fn game_with_its_folder_away() -> Session {
+  io.make_folders("keep")
+  game = game_saved_as("keep/a.txt")
+  io.rename("keep", "away")
+  game
+}
+
+test "a failed write is told just above the prompt, or the game's last line" {
+  var game = game_with_its_folder_away()
+  warning = "Couldn't save to keep/a.txt: no such file or folder."
+  first = game.respond("wait")
+  expect first.count(line => line == warning) == 1
+  expect first.last_items(3) == [
+    "Floods to come: great, high, low, high, high, high, ...",
+    warning,
+    "Season 2 of 16. Your order, South? (or help)",
+  ]
+
+  for _ in 0..14 { _ = game.respond("wait") }
+  expect game.respond("wait").last_items(3) == [
+    "The treaty has run its term. North wins by 111 fields to 69.",
+    warning,
+    "The game is over. Type changes, history, map 3 or quit.",
+  ]
+
+  undone = game.respond("undo")
+  expect undone[0] == "Season 16 is taken back."
+  expect undone.last_items(2) == [warning, "Season 16 of 16. Your order, South? (or help)"]
+}
