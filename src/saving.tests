@@ -1,6 +1,8 @@
 // What the player sees, and what the files hold, when a game's writes go wrong.
 import io
 import system { FakeDisk }
+import ./computer { Foresight }
+import ./game { SeasonsPlayed }
 import ./saved_game { Header }
 import ./session { Session }
 
@@ -44,4 +46,45 @@ test "a failed write is told just above the prompt, or the game's last line" {
   undone = game.respond("undo")
   expect undone[0] == "Season 16 is taken back."
   expect undone.last_items(2) == [warning, "Season 16 of 16. Your order, South? (or help)"]
+}
+
+// A line that the player might type, other than `save` and `quit`.
+type Move = wait | dig | undo | foresight(Foresight) | map | mistake | blank
+
+fn Move.line(self) -> Text {
+  match self {
+    :wait => "wait"
+    :dig => "dig B9"
+    :undo => "undo"
+    :foresight(floods) => "foresight {floods}"
+    :map => "map"
+    :mistake => "quit now"
+    :blank => " "
+  }
+}
+
+// An order or an undo that's refused writes nothing, and only one that stands draws a map.
+fn Move.should_write(self, answer: [Text]) -> Bool {
+  match self {
+    :wait | :dig | :undo => answer.any(line => line.contains("A   B   C"))
+    :foresight(_) => true
+    :map | :mistake | :blank => false
+  }
+}
+
+test "every failed write is told once, in the last three lines of an answer that's otherwise as usual" (
+  seasons: SeasonsPlayed,
+  moves: [Move; 12],
+) {
+  var game = game_with_its_folder_away(), unsaved = unsaved_game()
+  warning = "Couldn't save to keep/a.txt: no such file or folder."
+  for move in List.filled(seasons, Move.wait) + moves {
+    (answer, usual) = (game.respond(move.line()), unsaved.respond(move.line()))
+    if move.should_write(usual) {
+      expect answer.last_items(3).has(warning) and answer.last() == usual.last()
+      expect answer.size == usual.size + 1 and answer.filter(line => line != warning) == usual
+    } else {
+      expect answer == usual
+    }
+  }
 }
