@@ -75,9 +75,10 @@ src/rules.txt has the rules that the player is told. These are the rest.
 - The game's file is written by `save`, and after each season, each undo and each `foresight N`, even
   with the same number, before the answer is printed. Nothing else writes it, not even opening it or
   quitting. It has the present foresight, and no earlier one.
-- If a write fails, the answer begins "Couldn't save to FILE: " and the reason. The season, undo or
-  foresight stands, and the next one tries again. A refused or failed `save` leaves the game with the
-  file that it had.
+- If a write fails, the answer has "Couldn't save to FILE: " and the reason. That's just above the last
+  line for an order or `undo`, and first for `save` or `foresight N`. The season, undo or foresight
+  stands, and the next one tries again. A refused or failed `save` leaves the game with the file that
+  it had.
 - `save` takes any path, as it's typed, so `~` isn't expanded. It refuses a name that anything has,
   even a folder or a broken link, unless it's the name of the game's file, spelled the same. So
   `./a.txt` is refused when the game's file is `a.txt`.

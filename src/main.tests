@@ -233,7 +233,7 @@ test "a refused or failed save changes no file, and a new name leaves the old fi
   })
 }
 
-test "a failed write comes first in the answer, and the next season tries again" with scenarios {
+test "a failed write is told above the prompt, and the next season tries again" with scenarios {
   with_tool(() => {
     (game, unsaved) = (start_game("--seed 194"), start_game("--seed 194"))
     write_file("notes.txt", "my notes")
@@ -241,7 +241,9 @@ test "a failed write comes first in the answer, and the next season tries again"
     scenarios.set_disk_fault(:full)
     complaint = "Couldn't save to a.txt: the disk is full.\n"
     for line in ["wait", "undo", "wait"] {
-      expect ask(game, line) == complaint + ask(unsaved, line)
+      usual = ask(unsaved, line)
+      prompt = "{usual.lines().last_items(1)[0]}\n"
+      expect ask(game, line) == usual.trim_suffix(prompt) + complaint + prompt
     }
 
     for line in ["map", "dig A1"] { expect ask(game, line) == ask(unsaved, line) }
@@ -422,8 +424,10 @@ test "whatever fails, the file has a whole game, and no older than the last one 
     stage = stages.find(read_file("a.txt")) else panic("the file isn't a whole game")
     if shown.contains("Saved to a.txt.") {
       expect stage >= 1
-      expect stage >= 2 or not shown.contains("Saved to a.txt.\n\n")
-      expect stage == 3 or not shown.contains("(or help)\nSeason 1 is taken back.")
+
+      // A prompt that comes straight after the floods has no warning above it.
+      expect stage >= 2 or not shown.contains(", ...\nSeason 2 of 16.")
+      expect stage == 3 or not has_in_order(shown, ["is taken back.", ", ...\nSeason 1 of 16."])
     }
 
     expect read_file("notes.txt") == "my notes"

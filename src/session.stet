@@ -145,7 +145,7 @@ pub fn Session.watch(edit self) -> List<Text> {
 fn Session.give(edit self, order: Order?) -> List<Text> {
   if @objection(order) is some(objection) { return [objection] }
   story = @play_season(order)
-  @update_file() + [""] + @valley() + [""] + story + [""] + @prospects()
+  with_warning([""] + @valley() + [""] + story + [""] + @prospects(), @update_file())
 }
 
 // Returns why the player can't give the order now, or none if they can.
@@ -195,7 +195,7 @@ fn Session.undo(edit self) -> List<Text> {
   if @past.is_empty() { return ["There's nothing to take back."] }
   if @undone == Int.max_value() { return ["No more undos can be counted."] }
   @take_back()
-  @update_file() + ["Season {@past.size + 1} is taken back."] + @overview()
+  with_warning(["Season {@past.size + 1} is taken back."] + @overview(), @update_file())
 }
 
 fn Session.take_back(edit self) {
@@ -232,9 +232,15 @@ fn Session.saved_text(self) -> Text {
   saved_game.text(@header(), @past.map(season => season.orders))
 }
 
-// Returns the line that the answer begins with if the write failed, and otherwise no lines.
+// Returns a line of warning if the write failed, and otherwise no lines.
 fn Session.update_file(self) -> List<Text> {
   if @file.update(@saved_text()) is some(complaint) { [complaint] } else { [] }
+}
+
+// An answer with a map is taller than many terminals, so a warning goes just above its last line.
+fn with_warning(answer: [Text], warning: [Text]) -> List<Text> {
+  last = answer.size - 1
+  answer[..last] + warning + answer[last..]
 }
 
 fn Session.forecast(self, order: Order?) -> List<Text> {

@@ -21,7 +21,7 @@ exec 3> orders 4< replies
 ask 'save keep/a.txt' 'Saved to keep/a.txt.'
 mv keep away
 ask wait 'Season 2 of 16'
-test "$(head -n 1 answer)" = "Couldn't save to keep/a.txt: no such file or folder."
+test "$(tail -n 2 answer | head -n 1)" = "Couldn't save to keep/a.txt: no such file or folder."
 grep -q 'A   B   C' answer
 test ! -e keep
 mv away keep
