@@ -597,3 +597,24 @@ test "whatever fails, the file has the old foresight or the new, and the new if 
     expect is_changed or not shown.contains("(or help)\nNorth now looks 2 floods ahead.")
   })
 }
+
+test "a second quit or the end of the input leaves an unsaved game, with 0 and no write"
+    with scenarios {
+  with_tool(() => {
+    game = start_game("--seed 194")
+    _ = ask(game, "save a.txt")
+    scenarios.set_disk_fault(:full)
+    _ = ask(game, "wait")
+    scenarios.set_disk_fault(:ok)
+    does_quit = each(true, false)
+    if does_quit {
+      expect ask(game, "quit")
+        == "Your game isn't saved. Type save and a file's name, or quit again.\n"
+    }
+
+    shown = game.stdout()
+    if does_quit { game.type_text("\nquit\n") } else { game.close_input() }
+    expect game.wait_for_exit(1s) == 0
+    expect game.stdout() == shown and read_file("a.txt") == duel_after(0)
+  })
+}

@@ -88,3 +88,33 @@ test "every failed write is told once, in the last three lines of an answer that
     }
   }
 }
+
+const not_saved = "Your game isn't saved. Type save and a file's name, or quit again."
+
+test "after a failed write, only a quit straight after the warning leaves" {
+  var game = game_with_its_folder_away()
+  _ = game.respond("wait")
+  expect game.respond("quit") == [not_saved]
+  _ = game.respond("map")
+  expect game.respond("q") == [not_saved]
+  expect game.respond("") == [] and not game.has_quit
+  expect game.respond("quit") == [] and game.has_quit
+}
+
+test "one quit leaves once a write has succeeded, under any name" {
+  var game = game_with_its_folder_away()
+  _ = game.respond("wait")
+  expect game.respond("quit") == [not_saved]
+  io.rename("away", "keep")
+  name = each("keep/a.txt", "b.txt")
+  expect game.respond("save {name}") == ["Saved to {name}."]
+  expect game.respond("quit") == [] and game.has_quit
+}
+
+test "one quit leaves if the only write that failed wasn't to the game's own file" {
+  var game = if each(true, false) { game_saved_as("a.txt") } else { unsaved_game() }
+  _ = game.respond("wait")
+  expect game.respond("save missing/a.txt")
+    == ["Couldn't save to missing/a.txt: no such file or folder."]
+  expect game.respond("quit") == [] and game.has_quit
+}
