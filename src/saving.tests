@@ -118,3 +118,42 @@ test "one quit leaves if the only write that failed wasn't to the game's own fil
     == ["Couldn't save to missing/a.txt: no such file or folder."]
   expect game.respond("quit") == [] and game.has_quit
 }
+
+// Every file is in one folder, so all writes fail while that's away.
+type QuittingStep = play(Move) | save_again | save_anew | save_refused | quit | move_folder
+
+test "quit leaves exactly when the last write worked, or it has just warned me" (
+  steps: [QuittingStep; 24],
+) {
+  io.make_folders("keep")
+  io.save("taken.txt", "milk\n")
+  var name = "keep/a.txt", game = game_saved_as(name)
+  var is_away = false, is_unsaved = false, was_just_warned = false
+  for at, step in steps {
+    match step {
+      :play(move) => if move.should_write(game.respond(move.line())) { is_unsaved = is_away }
+      :save_again => {
+        _ = game.respond("save {name}")
+        is_unsaved = is_away
+      }
+      :save_anew => {
+        _ = game.respond("save keep/{at}.txt")
+        if not is_away { (name, is_unsaved) = ("keep/{at}.txt", false) }
+      }
+      :save_refused => _ = game.respond("save taken.txt")
+      :quit => if is_unsaved and not was_just_warned { _ = game.respond("quit") }
+      :move_folder => {
+        if is_away { io.rename("away", "keep") } else { io.rename("keep", "away") }
+        is_away = not is_away
+      }
+    }
+
+    if step is not :play(:blank) | :move_folder { was_just_warned = step is :quit }
+
+    // What would happen if I quit here.
+    var trial = copy game
+    should_leave = was_just_warned or not is_unsaved
+    expect trial.respond("quit") == if should_leave { [] } else { [not_saved] }
+    expect trial.has_quit == should_leave
+  }
+}
