@@ -19,6 +19,7 @@
 12. Changing the foresight alters no season that's been played, and no field, timber or flood.
 13. From then on, the computer chooses just as one that had always had that foresight would in the same
     position.
+14. `quit` never leaves a game whose last write failed without warning me first.
 
 ## Other rules
 src/rules.txt has the rules that the player is told. These are the rest.
@@ -79,6 +80,8 @@ src/rules.txt has the rules that the player is told. These are the rest.
   line for an order or `undo`, and first for `save` or `foresight N`. The season, undo or foresight
   stands, and the next one tries again. A refused or failed `save` leaves the game with the file that
   it had.
+- Only a write to the game's own file counts for `quit`'s warning, so a refused or failed `save` under
+  another name neither brings it nor ends it. It comes even if the failed write had nothing new in it.
 - `save` takes any path, as it's typed, so `~` isn't expanded. It refuses a name that anything has,
   even a folder or a broken link, unless it's the name of the game's file, spelled the same. So
   `./a.txt` is refused when the game's file is `a.txt`.

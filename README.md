@@ -44,6 +44,10 @@ Type `rules` for the treaty, and `help` for the commands. With `--seed 7`, try t
 after every season, undo and `foresight N`. `save` refuses the name of any other file that exists. Saving
 under a new name leaves the old file as it stands, and a game that's never saved writes nothing.
 
+If a write fails, you're told, play goes on, and the next write tries again. Until one succeeds, `quit`
+stays in the game and warns you. A second `quit` leaves, if you've typed nothing but blank lines since.
+The end of the input always leaves at once.
+
 `--resume duel.txt` goes on with a saved game, and keeps that file up to date in turn. It takes no other
 option. A damaged file, or one with an order that the rules forbid, is refused with the number of its
 first bad line. If two runs share a file, the last to write wins.

@@ -17,6 +17,8 @@ const rules: Str = embed "rules.txt"
 
 const game_over = "The game is over. Type changes, history, map 3 or quit."
 
+const not_saved = "Your game isn't saved. Type save and a file's name, or quit again."
+
 // How many floods the player's forecasts and hints look ahead.
 const player_foresight = 4
 
@@ -31,6 +33,7 @@ pub type Session {
   past: List<Season> = [],
   undone: Undone = 0,
   file: GameFile = GameFile.unsaved(),
+  just_refused_to_quit: Bool = false,
   pub readonly has_quit: Bool = false,
 }
   // The game is what the seasons' orders made of the seed's valley, and each order was allowed.
@@ -102,7 +105,18 @@ pub fn Session.opening(self) -> List<Text> {
 }
 
 pub fn Session.respond(edit self, line: Str) -> List<Text> {
+  // A game whose last write failed is left only if the answer before this one was the warning.
+  spec before = old self
+  claim if @has_quit and not before.has_quit and before.file.last_write_failed {
+    before.just_refused_to_quit
+  }
+
+  claim if @just_refused_to_quit {
+    if line.is_blank() { before.just_refused_to_quit } else { result == [not_saved] }
+  }
+
   if line.is_blank() { return [] }
+  was_warned = replace(edit @just_refused_to_quit, false)
   given = command.parse(line) catch mistake { return [mistake.message] }
   match given {
     :give(order) => @give(order)
@@ -124,6 +138,10 @@ pub fn Session.respond(edit self, line: Str) -> List<Text> {
     :save(name) => [@file.save_as(name, @saved_text())]
     :rules => rules.lines().map(rule => copy rule)
     :help => command.help.lines().map(entry => copy entry)
+    :quit if @file.last_write_failed and not was_warned => {
+      @just_refused_to_quit = true
+      [not_saved]
+    }
     :quit => {
       @has_quit = true
       []
@@ -207,9 +225,10 @@ fn Session.take_back(edit self) {
 }
 
 fn Session.set_foresight(edit self, foresight: Foresight) -> List<Text> {
-  // Nothing else changes: not the game, its past seasons or the count of undos.
+  // It's written to the same file, and nothing else changes: not the game, its past seasons or the
+  // count of undos.
   spec before = old self
-  claim self == Session { ..before, foresight }
+  claim self == Session { ..before, foresight, file: @file } and @file.name == before.file.name
 
   // The computer gets to see no flood unless the prompt listed it, or this answer does.
   claim min(foresight, @game.seasons_left()) <= before.floods_shown()
@@ -233,7 +252,7 @@ fn Session.saved_text(self) -> Text {
 }
 
 // Returns a line of warning if the write failed, and otherwise no lines.
-fn Session.update_file(self) -> List<Text> {
+fn Session.update_file(edit self) -> List<Text> {
   if @file.update(@saved_text()) is some(complaint) { [complaint] } else { [] }
 }
 

@@ -29,5 +29,6 @@ pub fn undo_keeps_the_foresight(before: Session, order: Order?, foresight: Fores
   _ = session.play_season(order)
   _ = session.set_foresight(foresight)
   session.take_back()
-  session == Session { ..before, foresight, undone: before.undone + 1 }
+  session == Session { ..before, foresight, undone: before.undone + 1, file: session.file }
+    and session.file.name == before.file.name
 }
