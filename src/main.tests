@@ -618,3 +618,42 @@ test "a second quit or the end of the input leaves an unsaved game, with 0 and n
     expect game.stdout() == shown and read_file("a.txt") == duel_after(0)
   })
 }
+
+const changed = "Couldn't save to a.txt: something else has changed it. Save under another name."
+
+test "a game that was left open doesn't wipe out the seasons of another run" with scenarios {
+  with_tool(() => {
+    game = start_game("--seed 194")
+    for line in ["save a.txt", "wait"] { _ = ask(game, line) }
+    _ = run_command("--resume a.txt", input: "wait\n".repeat(9) + "quit\n")
+    later = read_file("a.txt") else panic("it was saved")
+    expect later.lines().size == 15
+
+    expect ask(game, "wait")
+      .ends_with("\n{changed}\nSeason 3 of 16. Your order, South? (or help)\n")
+    expect read_file("a.txt") == later
+    expect ask(game, "save b.txt") == "Saved to b.txt.\n"
+    expect read_file("b.txt") == duel_after(2)
+    game.type_text("quit\n")
+    expect game.wait_for_exit(1s) == 0
+  })
+}
+
+test "a resumed file is replaced only while it has the bytes that were read or written"
+    with scenarios {
+  with_tool(() => {
+    write_file("a.txt", "\u{feff}" + duel_after(1).replace("\n", "\r\n"))
+    game = start_game("--resume a.txt")
+    for _ in 0..2 { expect not ask(game, "wait").contains("Couldn't save") }
+    expect read_file("a.txt") == duel_after(3)
+
+    edited = duel_after(3).replace("foresight 4", "foresight 2")
+    write_file("a.txt", edited)
+    expect ask(game, "undo").contains("\n{changed}\n")
+    expect read_file("a.txt") == edited
+
+    write_file("a.txt", duel_after(3))
+    expect not ask(game, "undo").contains("Couldn't save")
+    expect read_file("a.txt") == duel_after(1).replace("undone 0", "undone 2")
+  })
+}

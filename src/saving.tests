@@ -1,4 +1,5 @@
 // What the player sees, and what the files hold, when a game's writes go wrong.
+import file_details
 import io
 import system { FakeDisk }
 import ./computer { Foresight }
@@ -156,4 +157,25 @@ test "quit leaves exactly when the last write worked, or it has just warned me" 
     expect trial.respond("quit") == if should_leave { [] } else { [not_saved] }
     expect trial.has_quit == should_leave
   }
+}
+
+const changed = "Couldn't save to a.txt: something else has changed it. Save under another name."
+
+test "another file or a link in the game's place is left alone, and a missing file is made again" {
+  var game = game_saved_as("a.txt")
+  io.rename("a.txt", "old.txt")
+  if each(true, false) {
+    io.save("a.txt", "milk\n")
+  } else {
+    io.save("list.txt", "milk\n")
+    file_details.make_symlink("list.txt", "a.txt")
+  }
+
+  expect game.respond("save a.txt") == [changed]
+  expect game.respond("foresight 4") == [changed, "North now looks 4 floods ahead."]
+  expect io.read_text("a.txt") == "milk\n"
+
+  io.remove("a.txt")
+  expect not game.respond("wait").any(line => line.starts_with("Couldn't save"))
+  expect io.read_text("a.txt") == io.read_text("old.txt") + "reinforce M4, wait\n"
 }
