@@ -1,5 +1,6 @@
 // Reads the options, and then passes lines between the terminal and a session.
 import cli
+import file_changes { Snapshot }
 import io
 import system
 import terminal
@@ -12,6 +13,9 @@ import ./treaty { Estate }
 
 // Nothing is written except a file whose name was free, and the game's own file.
 claim never uses files except [files.read, io.save_new, GameFile.update]
+
+// No file is ever replaced without a look at what it holds.
+claim never uses files except [files.read, io.save_new, Snapshot.replace_if_unchanged]
 
 // The River Is the Border: a duel for land beside a river that won't stay put.
 // As you play, "save FILE" keeps the game in a file, and "undo" takes back a season.

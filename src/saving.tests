@@ -4,6 +4,7 @@ import io
 import system { FakeDisk }
 import ./computer { Foresight }
 import ./game { SeasonsPlayed }
+import ./game_file { GameFile }
 import ./saved_game { Header }
 import ./session { Session }
 
@@ -178,4 +179,68 @@ test "another file or a link in the game's place is left alone, and a missing fi
   io.remove("a.txt")
   expect not game.respond("wait").any(line => line.starts_with("Couldn't save"))
   expect io.read_text("a.txt") == io.read_text("old.txt") + "reinforce M4, wait\n"
+}
+
+// What something else might do to the game's file.
+type Meddling =
+  | write(List<u8>)
+  | change_byte(at: u8, to: u8)
+  | cut(size: u8)
+  | extend(count: u16)
+  | put_back(version: u8)
+  | remove
+  | play_in_another_run(Move)
+
+// `versions` are all that this run has written.
+fn meddle(meddling: Meddling, versions: [List<u8>]) {
+  var bytes = copy versions[versions.size - 1]
+  match meddling {
+    :write(other) => bytes = other
+    :change_byte(at, to) => bytes[Int(at) % bytes.size] = to
+    :cut(size) => bytes.truncate(size)
+    :extend(count) => bytes.grow_by(count, '\n')
+    :put_back(version) => bytes = versions[Int(version) % versions.size]
+    :remove => return io.remove("a.txt")
+    :play_in_another_run(move) => {
+      io.save("a.txt", bytes)
+      (file, text) = GameFile.open("a.txt", saved_game.bytes_worth_reading)
+      var other = Session.resume(saved_game.lines_of(text), file)
+      _ = other.respond(move.line())
+      return
+    }
+  }
+
+  io.save("a.txt", bytes)
+}
+
+type SharingStep = play(Move) | save_again | meddle(Meddling)
+
+test "a write goes through exactly when the file is missing, or as this run left it" (
+  steps: [SharingStep; 16],
+) {
+  // The twin's file is never meddled with, so it has what each write should put.
+  var game = game_saved_as("a.txt"), twin = game_saved_as("twin.txt")
+  var versions: List<List<u8>> = [io.read("a.txt")]
+  for step in steps {
+    if step is :meddle(meddling) {
+      meddle(meddling, versions)
+      continue
+    }
+
+    before = Fs.files.get("a.txt").map(bytes => copy bytes)
+    (answer, should_write) = if step is :play(move) {
+      (game.respond(move.line()), move.should_write(twin.respond(move.line())))
+    } else {
+      (game.respond("save a.txt"), true)
+    }
+
+    is_foreign = before is not none and before != versions.last()
+    expect answer.has(changed) == (should_write and is_foreign)
+    if should_write and not is_foreign {
+      versions.push(io.read("twin.txt"))
+      expect Fs.files.get("a.txt") == versions.last()
+    } else {
+      expect Fs.files.get("a.txt") == before
+    }
+  }
 }
