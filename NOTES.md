@@ -15,7 +15,8 @@
 9. A resumed game is exactly the game that I left, and `undo` gives exactly the game before that
    season, apart from the count of seasons taken back, and the foresight, which stays as I last set it.
 10. No file can bring about a season that the rules forbid.
-11. However the program stops, my file holds a whole game, and saving never overwrites another file.
+11. However the program stops, my file holds a whole game, and saving never replaces a file that isn't
+    as this run left it.
 12. Changing the foresight alters no season that's been played, and no field, timber or flood.
 13. From then on, the computer chooses just as one that had always had that foresight would in the same
     position.
@@ -85,7 +86,13 @@ src/rules.txt has the rules that the player is told. These are the rest.
 - `save` takes any path, as it's typed, so `~` isn't expanded. It refuses a name that anything has,
   even a folder or a broken link, unless it's the name of the game's file, spelled the same. So
   `./a.txt` is refused when the game's file is `a.txt`.
-- Whatever has the name of the game's file is the game's file, even if it was put there later.
+- Only its bytes decide whether the game's file may be replaced, so a copy that's put back will do. Other
+  bytes won't, even an earlier state of this game, or just what this run was about to write.
+- A link with the file's name is followed, and if it leads to no file, that file is made. A pipe or a
+  folder fails with its own reason. So does a name in /dev, such as /dev/fd/3, which can be resumed but
+  can't be replaced whole.
+- If a write fails once its bytes are in place, they count as this run's, provided that they can be
+  read back. If they can't, later writes take them for a change by something else.
 - A file's lines have to be spelled just as the game writes them, so `d F4`, `dig f4`, `seed 07`,
   extra spaces and blank lines are refused. Windows line endings, a byte order mark and a missing last
   newline are fine.

@@ -44,13 +44,18 @@ Type `rules` for the treaty, and `help` for the commands. With `--seed 7`, try t
 after every season, undo and `foresight N`. `save` refuses the name of any other file that exists. Saving
 under a new name leaves the old file as it stands, and a game that's never saved writes nothing.
 
+The game replaces its file only while that holds exactly the bytes that this run last wrote, or read on
+resuming, and makes it again if it's missing. If anything else has changed it, such as a second run of the
+same game, the write fails and the file is left alone, so save under another name. A change that another
+program makes in the very instant of a write may slip through, and be lost.
+
 If a write fails, you're told, play goes on, and the next write tries again. Until one succeeds, `quit`
 stays in the game and warns you. A second `quit` leaves, if you've typed nothing but blank lines since.
 The end of the input always leaves at once.
 
 `--resume duel.txt` goes on with a saved game, and keeps that file up to date in turn. It takes no other
 option. A damaged file, or one with an order that the rules forbid, is refused with the number of its
-first bad line. If two runs share a file, the last to write wins.
+first bad line.
 
 `undo` takes back the last season, with both orders and the flood. You can repeat it, even after the
 game's end. You've then seen your rival's order, so the verdict says how many seasons you took back.
@@ -103,8 +108,8 @@ Crashes are ruled out only where that's said below.
   it sees is only tested.
 
 **Changing the foresight**
-- Setting it changes nothing else: no season that's been played, no field, timber or flood, and not the
-  count of undos.
+- Setting it changes nothing else in the game: no season that's been played, no field, timber or flood,
+  and not the count of undos.
 - The computer then gives the same order as one that already had that foresight, in the same position.
 - If it now sees more floods than a prompt would have listed, the answer ends with a new list. Which
   floods that list names, and how many, are only tested.
@@ -124,9 +129,13 @@ Crashes are ruled out only where that's said below.
   file reads back as it was written, that a good one is accepted, and which line is blamed in a bad
   one, are only tested. A file that has lost whole seasons from its end resumes as an earlier game.
 - Games with the same seed and orders have the same river, land, timber and floods in every season.
-- The program writes a file in just two ways: it creates one whose name is free, or it replaces the
-  game's own file whole. The game knows its file only by name, so if you put another file there while
-  it's running, that one is overwritten with no warning.
+- The program writes a file in just two ways: it creates one whose name is free, or it writes the game's
+  own file whole, on condition that it's missing or has the bytes that the run remembers. After a write
+  that succeeds, those are the bytes that it wrote. Which bytes it remembers after resuming, or after a
+  write that fails partway, is only tested, as is the library's comparing them with the file.
+- If the last write to the game's own file failed, `quit` leaves only straight after its warning, not
+  counting blank lines. That it does leave then, and at once in any other game, is only tested. So is
+  where a failed write is told in the answer.
 - `save` moves the game to another file only if it created that file. That a resumed game writes to the
   file that you named, that each season, undo and new foresight is written, and that a kill, a power
   cut or a full disk leaves a whole game, are only tested.

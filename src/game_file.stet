@@ -1,9 +1,11 @@
 // Keeps a game's text in the file that the player named. No other module touches a file.
+import file_changes { Snapshot }
 import io
 import system
 
 pub type GameFile {
   pub readonly name: Text? = none,  // A game that has never been saved has none.
+  contents: List<u8> = [],          // What this run last wrote to the file, or read on resuming.
   pub readonly last_write_failed: Bool = false,
 }
 
@@ -13,7 +15,7 @@ pub fn GameFile.unsaved() -> GameFile { GameFile {} }
 pub fn GameFile.open(name: Str, max_bytes: Size) -> (GameFile, Text) {
   var contents = List<u8>()
   io.open(path_of(name)).read_with(max_bytes: max_bytes, chunk => contents.extend(chunk))
-  (GameFile { name }, contents.utf8_lossy())
+  (GameFile { name, contents }, contents.utf8_lossy())
 }
 
 // Saves the text, and makes that file the game's if it worked. Returns the answer to `save`.
@@ -23,7 +25,7 @@ pub fn GameFile.save_as(edit self, name: Str, text: Str) -> Text {
   claim before io.save_new(path, contents, _) { path == path_of(name) and contents == text.bytes }
   claim self == old self or GameFile.update called or io.save_new returned _
   claim @name == old @name or (@name == name and io.save_new returned _)
-  claim if io.save_new returned _ { not @last_write_failed }
+  claim if io.save_new returned _ { @contents == text.bytes and not @last_write_failed }
 
   if @name == name { return @update(text) else "Saved to {name}." }
   io.save_new(path_of(name), text) catch e {
@@ -31,32 +33,70 @@ pub fn GameFile.save_as(edit self, name: Str, text: Str) -> Text {
     return complaint(name, e)
   }
 
-  self = GameFile { name }
+  self = GameFile { name, contents: text.bytes }
   "Saved to {name}."
 }
 
 // Brings the file up to date, if there is one. Returns what to tell the player if that failed.
 pub fn GameFile.update(edit self, text: Str) -> Text? {
-  // The whole text replaces the game's file in one step, and a failure is never kept quiet.
-  claim before io.save(path, contents, durable) {
-    old @name is some(own) and path == path_of(own) and contents == text.bytes and durable
+  // The whole text goes to the game's file in one step, if that's missing or as this run left it.
+  claim before Snapshot.replace_if_unchanged(expected, path, data, _) {
+    old @name is some(own)
+      and path == path_of(own)
+      and data == text.bytes
+      and (expected.bytes is none or expected.bytes == old @contents)
   }
 
-  claim (result is none) == (@name is none or io.save returned _)
+  claim never uses files except [files.read, Snapshot.replace_if_unchanged]
+
+  // Only this run's own text is ever taken for what it left there.
+  claim @contents == old @contents or @contents == text.bytes
+  claim if Snapshot.replace_if_unchanged returned _ { @contents == text.bytes }
+
+  // A failure is never kept quiet.
+  claim (result is none) == (@name is none or Snapshot.replace_if_unchanged returned _)
   claim @name == old @name and (@name is none or @last_write_failed == (result is not none))
-  claim never uses files except [io.save]
 
   name = try @name
-  io.save(path_of(name), text) catch e {
+  path = path_of(name)
+  had_text = is_file_of(path, text)
+  replace_or_create(path, @contents, text) catch e {
+    // A write can fail once the new file is in place, and that's no change by something else.
+    if e.reason is not :changed and not had_text and is_file_of(path, text) {
+      @contents = text.bytes
+    }
+
     @last_write_failed = true
     return complaint(name, e)
   }
 
+  @contents = text.bytes
   @last_write_failed = false
   none
 }
 
-fn complaint(name: Str, failure: io.Error) -> Text { "Couldn't save to {name}: {failure.reason}." }
+// Fails with `changed` if there's a file that holds anything but `contents`.
+fn replace_or_create(path: Path, contents: [u8], text: Str) {
+  (as_left, missing) = (Snapshot { bytes: copy contents }, Snapshot { bytes: none })
+  as_left.replace_if_unchanged(path, text) catch io.Error { reason: :changed, .. } {
+    missing.replace_if_unchanged(path, text)
+  }
+}
+
+// Whether the file can be seen to hold the text. It doesn't read a pipe, which would wait.
+fn is_file_of(path: Path, text: Str) -> Bool {
+  (io.stat(path)?.kind == :file and io.read(path, max_bytes: text.size) == text.bytes) catch _ {
+    false
+  }
+}
+
+fn complaint(name: Str, failure: io.Error) -> Text {
+  if failure.reason is :changed {
+    "Couldn't save to {name}: something else has changed it. Save under another name."
+  } else {
+    "Couldn't save to {name}: {failure.reason}."
+  }
+}
 
 // Every name comes from the player, who may keep a game anywhere. None is ever read from a file.
 fn path_of(name: Str) -> Path { system.any_path(name) }

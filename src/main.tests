@@ -448,22 +448,26 @@ test "of two runs that save under one new name at once, only one gets it" with s
   })
 }
 
-test "if two runs share a file, it has one's whole game, and the last to write wins"
+test "if two runs write a shared file at once, the first keeps it and the other is warned"
     with scenarios {
   with_tool(() => {
     write_file("a.txt", duel_after(4))
     games = [start_game("--resume a.txt"), start_game("--resume a.txt")]
+    if each(true, false) { scenarios.remove_file("a.txt") }
 
     // Each step of a save may be resumed late, and together those mustn't outlast `ask`.
     sim.set_max_delay(10ms)
+    var answers = List<Text>()
     simulate(except: sim.FaultKind.all, () => {
-      _ = tasks.map_index(2, at => ask(games[at], ["dig D5", "wait"][at]))
+      answers = tasks.map_index(2, at => ask(games[at], ["dig D5", "wait"][at]))
     })
 
-    expect read_file("a.txt") is some(text) and [duel, duel.replace("dig D5", "wait")].has(text)
-    _ = ask(games[1], "save a.txt")
-    _ = ask(games[0], "save a.txt")
-    expect read_file("a.txt") == duel
+    texts: List<Text> = [duel, duel.replace("dig D5", "wait")]
+    winner = texts.find_where(text => read_file("a.txt") == text) else panic("it has one's game")
+    expect not answers[winner].contains("Couldn't save") and answers[1 - winner].contains(changed)
+    expect ask(games[winner], "save a.txt") == "Saved to a.txt.\n"
+    expect ask(games[1 - winner], "save a.txt") == "{changed}\n"
+    expect read_file("a.txt") == texts[winner]
   })
 }
 

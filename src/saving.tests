@@ -244,3 +244,28 @@ test "a write goes through exactly when the file is missing, or as this run left
     }
   }
 }
+
+test "a write that fails partway isn't taken for a change by something else" {
+  var game = game_saved_as("a.txt"), twin = game_saved_as("twin.txt")
+  good_changes = each(0..=15)
+  Fs.failing_changes = [good_changes]
+  _ = game.respond("wait")
+  if good_changes == 15 { expect Fs.failing_changes.size == 1 }  // So no step was left out.
+
+  Fs.failing_changes = []
+  _ = twin.respond("wait")
+  expect game.respond("wait") == twin.respond("wait")
+  expect io.read("a.txt") == io.read("twin.txt")
+}
+
+test "a file that another run wrote isn't this run's, even if it has what this one failed to write" {
+  var game = game_saved_as("a.txt"), twin = game_saved_as("twin.txt")
+  _ = twin.respond("wait")
+  io.copy_file("twin.txt", "a.txt")
+  if each(true, false) { Fs.failing_changes = [0] }
+  expect game.respond("wait").any(line => line.starts_with("Couldn't save"))
+
+  Fs.failing_changes = []
+  expect game.respond("wait").has(changed)
+  expect io.read("a.txt") == io.read("twin.txt")
+}

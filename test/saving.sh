@@ -46,6 +46,31 @@ test "$(tail -n +4 keep/a.txt)" = "$(printf 'foresight 1\nundone 0\nwait, wait')
 echo quit >&3
 wait $!
 
+# Whatever takes the file's name is left alone, however large, and no write waits for a pipe.
+mkfifo orders3 replies3
+timeout 60 "$PROGRAM" --seed 194 < orders3 > replies3 &
+exec 3> orders3 4< replies3
+ask 'save own.txt' 'Saved to own.txt.'
+rm own.txt
+mkfifo own.txt
+ask 'save own.txt' "Couldn't save to own.txt: it's a pipe"
+rm own.txt
+mkdir own.txt
+ask 'save own.txt' "Couldn't save to own.txt: it's a folder."
+rmdir own.txt
+truncate -s 1G own.txt
+ask 'save own.txt' 'something else has changed it'
+rm own.txt
+
+# A link that leads to no file gets one, and is then followed.
+ln -s target.txt own.txt
+ask wait 'Season 2 of 16'
+ask wait 'Season 3 of 16'
+test -L own.txt
+test "$(wc -l < target.txt)" -eq 7
+echo quit >&3
+wait $!
+
 # Any path can be saved to and resumed, even one that isn't text.
 for name in "$PWD/whole path.txt" ../above.txt "$(printf 'caf\351')"; do
   (
