@@ -373,6 +373,23 @@ test "the rules say that necks break first" {
   expect on_straight_river().respond("rules").any(line => line.contains("Necks break first"))
 }
 
+// The answer to `rules`, as running text.
+fn rules_told() -> Text {
+  lines = on_straight_river().respond("rules")
+  expect lines.all(line => line.char_count() <= 80)
+  lines.map(line => line.trim()).join(" ")
+}
+
+test "the rules say what decides whether a dug neck breaks" {
+  var session = Session.start(Header { seed: 184, player: :north, foresight: 4 })
+  for _ in 0..2 { _ = session.respond("wait") }
+  expect session.flood_after("dig F6").last() == "South gains H4 G6."
+  expect rules_told().contains(
+    "A ditch gives way only if the current strikes it, and it never strikes a field that it "
+      + "touches only at the corners. Try forecast dig F4 first."
+  )
+}
+
 test "the rules and the help give the numbers that the game uses" {
   expect rules.contains("after {season_count} seasons")
   expect rules.contains("Silt can take {Soil.silt.strength} wear")
