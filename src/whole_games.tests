@@ -124,6 +124,35 @@ test "a neck on the map never changes hands in the coming flood" {
   expect breached_count >= 20
 }
 
+// The advice in rules.txt, on every neck that either estate could dig.
+test "a dug neck gives way only if it's struck, which one that's touched only at corners never is" {
+  var corners_only_count = 0, broken_count = 0
+  for seed in 0..20 {
+    var game = survey.new_game(seed), rng = random.new(seed)
+    while not game.is_over() {
+      (river, flood) = (game.terrain.river, game.almanac[game.seasons_played])
+      for order in Estate.all.flat_map(estate => game.allowed_orders(estate)) {
+        if order.work != :dig or not is_visited_twice(river, order.field) { continue }
+        dug = game.terrain.worked(order)
+        is_struck = dug.strikes(flood).any(strike => strike.field == order.field)
+        if not river.runs_beside(order.field) {
+          expect not is_struck
+          corners_only_count += 1
+        }
+
+        if dug.flooded(flood).shifts.any(shift => shift.field == order.field) {
+          expect is_struck
+          broken_count += 1
+        }
+      }
+
+      _ = game.play_season(random_orders(game, edit rng))
+    }
+  }
+
+  expect corners_only_count >= 20 and broken_count >= 20
+}
+
 // This doesn't rely on what the code calls a creep or a cutoff.
 test "land is lost only where the current wore it away" {
   seed = each(0..40)
