@@ -19,3 +19,5 @@ The works
   Clearing the inside of a bend speeds it into your rival's land.
   A ditch leaves a field with a strength of 1, and draws the river to it. Dig a
   neck to keep a loop's land, or give up a field to start a new bend.
+  A ditch gives way only if the current strikes it, and it never strikes a
+  field that it touches only at the corners. Try forecast dig F4 first.
