@@ -334,6 +334,45 @@ test "a field that becomes a neck during a flood gives way as a cutoff" {
   expect session.field_counts() == (95, 85)
 }
 
+test "a field that crept before a cutoff put the river back is named, wherever that flood is told" {
+  var session = Session.start(Header { seed: 3284, player: :north, foresight: 4 })
+  for line in ["dig M6", "clear D3"] { _ = session.respond(line) }
+  story = """
+      South gains C3 L4 M6.
+      CUTOFF! The river breaks through at L6, and the border stays behind.
+      South keeps M6, stranded across the water.
+      The border moved at M6 by creep, before the cutoff.
+    """
+  expect session.respond("dig C3").join("\n").contains("flood of season 3:\n{story}\n\n")
+  for line in ["history", "map 3"] {
+    expect session.respond(line).join("\n").ends_with("flood of season 3:\n{story}")
+  }
+}
+
+test "a forecast names such a field too, and not one that was only stranded" {
+  expect after_waiting(seed: 848, seasons: 3)
+    .forecast(none)
+    .join("\n")
+    .contains(
+      "  South keeps I3 I4, stranded across the water.\n"
+        + "  The border moved at I3 by creep, before the cutoff.\nThe "
+    )
+}
+
+test "several such fields are named row by row" {
+  var session = after_waiting(seed: 1884, seasons: 7)
+  expect session.flood_after("wait").last()
+    == "The border moved at F7 E8 C9 by creep, before the cutoff."
+}
+
+test "a creep that a cutoff leaves on its new bank needs no more telling" {
+  var session = after_waiting(seed: 13, seasons: 4)
+  events = session.flood_after("wait")
+  expect events.has("North gains I6.")
+  expect events.has("CUTOFF! The river breaks through at J7, and the border stays behind.")
+  expect not events.any(event => event.contains("The border moved"))
+}
+
 test "a watched game maps every season's gains and losses" {
   player = each(Estate.all)
   var session = Session.new(survey.new_game(3), player, 2)
@@ -387,6 +426,13 @@ test "the rules say what decides whether a dug neck breaks" {
   expect rules_told().contains(
     "A ditch gives way only if the current strikes it, and it never strikes a field that it "
       + "touches only at the corners. Try forecast dig F4 first."
+  )
+}
+
+test "the rules tell of necks that creep makes" {
+  expect rules_told().contains(
+    "Creep can make a new neck, which may break in the same flood. What has already crept stays "
+      + "with its new owner."
   )
 }
 
