@@ -43,6 +43,44 @@ test "a field that was gained and then cut off is reported as stranded" {
     == ["South keeps G2 F3 G3 H3 F4 G4 H4 G5, stranded across the water."]
 }
 
+// Returns the fields that a flood's last line says crept before the cutoff.
+fn said_to_have_crept(story: [Text]) -> List<Field> {
+  rest = story[story.size - 1].strip_prefix("  The border moved at ") else return []
+  rest.trim_suffix(" by creep, before the cutoff.").words().map(name => field_named(name))
+}
+
+test "every field that changes hands either crosses the river or is said to have crept first" {
+  var named_count = 0
+  for seed in 0..300 {
+    var game = survey.new_game(seed), rng = random.new(seed)
+    while not game.is_over() {
+      before = game
+      shifts = game.play_season(random_orders(game, edit rng))
+      named = said_to_have_crept(flood(before, shifts, game))
+      expect named.map(field => (field.row, field.column)).is_sorted()
+      for field in all_fields {
+        if game.deeds.owner(field) == before.deeds.owner(field) {
+          expect not named.has(field)
+        } else {
+          has_crossed = game.terrain.river.bank_of(field) != before.terrain.river.bank_of(field)
+          expect named.has(field) != has_crossed
+        }
+      }
+
+      // What the line says is so: each of them crept, and a cutoff came later.
+      for field in named {
+        at = shifts.find_where(shift => shift.field == field) else panic("it gave way")
+        expect shifts[at].movement == :creep
+        expect shifts[at..].any(shift => shift.movement == :cutoff)
+      }
+
+      named_count += named.size
+    }
+  }
+
+  expect named_count >= 20
+}
+
 test "clearing is told too" {
   expect work_done(:south, order_to(:clear, "C8")) == "South cleared the trees at C8."
 }
