@@ -46,6 +46,8 @@ src/rules.txt has the rules that the player is told. These are the rest.
 - A field that only becomes a neck during a flood gives way as a cutoff, in its ordinary turn.
 - If several stretches strike a field, the one furthest upstream that still flows decides when its
   turn comes, and which field faced it.
+- If fields change hands in a flood and end it on the bank where they began it, its story ends "The
+  border moved at F7 E8 by creep, before the cutoff." That names them all, row by row from west to east.
 - The size of every flood is fixed by the seed. The prompt shows the next six, or as many as the
   computer now looks ahead if that's more, or all that are left if that's fewer. The line ends with
   ", ..." if more floods follow, and with "." if none do.

@@ -126,7 +126,18 @@ pub fn flood(before: Game, shifts: [Shift], after: Game) -> List<Text> {
   }
 
   events.append(strandings(before, after))
+  put_back = all_fields.filter(field => changed_hands_on_one_bank(field, before, after))
+  if not put_back.is_empty() {
+    events.push("The border moved at {list_fields(put_back)} by creep, before the cutoff.")
+  }
+
   [heading] + events.map(event => "  {event}")
+}
+
+// Creep takes a field across the river, so one that ends where it began was put back by a cutoff.
+fn changed_hands_on_one_bank(field: Field, before: Game, after: Game) -> Bool {
+  before.deeds.owner(field) != after.deeds.owner(field)
+    and before.terrain.river.bank_of(field) == after.terrain.river.bank_of(field)
 }
 
 // Names every field that has changed hands.

@@ -8,6 +8,8 @@ The treaty
   They still count, but they can't be worked.
   Necks break first, before any field creeps. A field that's a neck when you
   give your order can't creep in that flood, so it can't change hands.
+  Creep can make a new neck, which may break in the same flood. What has
+  already crept stays with its new owner.
 The river
   It flows from west to east, and each bend wears at its outer bank. A high
   flood wears twice as much as a low one, and a great flood three times.

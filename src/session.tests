@@ -330,6 +330,7 @@ test "a field that becomes a neck during a flood gives way as a cutoff" {
     "South gains C4.",
     "CUTOFF! The river breaks through at C5, and the border stays behind.",
     "South keeps C4 C5, stranded across the water.",
+    "The border moved at C4 by creep, before the cutoff.",
   ]
   expect session.field_counts() == (95, 85)
 }
