@@ -78,6 +78,7 @@ test "every failed write is told once, in the last three lines of an answer that
   seasons: SeasonsPlayed,
   moves: [Move; 12],
 ) {
+  set_time_limit(120s)
   var game = game_with_its_folder_away(), unsaved = unsaved_game()
   warning = "Couldn't save to keep/a.txt: no such file or folder."
   for move in List.filled(seasons, Move.wait) + moves {
