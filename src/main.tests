@@ -661,3 +661,72 @@ test "a resumed file is replaced only while it has the bytes that were read or w
     expect read_file("a.txt") == duel_after(1).replace("undone 0", "undone 2")
   })
 }
+
+test "a bad file's message says what's wrong with the line" with scenarios {
+  with_tool(() => {
+    start = duel_after(0)
+    (text, problem) = each(
+      (start + "wait, dig M4\n", "line 6: South's order wasn't allowed in that season"),
+      (start + "dig f4, wait\n", "line 6: expected North's order and South's, as in: dig F4, wait"),
+      (start + "wait, wait\n".repeat(17), "line 22: the game is already over"),
+      (start.replace("south", "east"), "line 3: expected estate north or estate south"),
+      (
+        start.replace("foresight 4", "foresight 17"),
+        "line 4: expected foresight and a number from 1 to 16",
+      ),
+    )
+
+    write_file("a.txt", text)
+    expect run_command("--resume a.txt")
+      == CommandResult { exit_code: 1, stderr: "river: a.txt: {problem}\n" }
+  })
+}
+
+test "a file that has lost whole seasons from its end resumes as an earlier game" with scenarios {
+  with_tool(() => {
+    _ = run_command("--seed 194", input: "save a.txt\n" + "wait\n".repeat(4) + "quit\n")
+    whole = read_file("a.txt") else panic("it was saved")
+    expect whole.lines().size == 9
+    write_file("a.txt", whole.lines()[..7].join("\n") + "\n")
+
+    result = run_command("--resume a.txt")
+    expect result.exit_code == 0 and result.stderr == ""
+    expect result.stdout.lines().last_items(3) == [
+      "North has 91 fields and 0 timber. South has 89 fields and 4 timber.",
+      "Floods to come: high, low, high, high, high, low, ...",
+      "Season 3 of 16. Your order, South? (or help)",
+    ]
+
+    // It opens just like a game that was left there, so it has no warning.
+    _ = run_command("--seed 194", input: "save b.txt\nwait\nwait\n")
+    expect result == run_command("--resume b.txt")
+  })
+}
+
+test "the lowest and highest seeds can be played, saved and resumed" with scenarios {
+  with_tool(() => {
+    (seed, score) = each(
+      ("-9223372036854775808", "113 fields to 67"),
+      ("9223372036854775807", "117 fields to 63"),
+    )
+
+    played = run_command("--seed {seed}", input: "save a.txt\n" + "wait\n".repeat(16))
+    for result in [played, run_command("--resume a.txt")] {
+      expect result.stdout.starts_with("THE RIVER IS THE BORDER (valley {seed})\n")
+      expect result.stdout.contains("\nThe treaty has run its term. North wins by {score}.\n")
+    }
+  })
+}
+
+test "a watched game lists no floods to come, and ends with its gains and verdict" with scenarios {
+  with_tool(() => {
+    shown = run_command("--seed 12 --watch").stdout
+    expect not shown.contains("Floods to come")
+    expect shown.lines().last_items(4) == [
+      "North gains F4 E5 F5 E6 F6 K6 F7 K7 L7 K8 L8 M8 O8 P8 Q8.",
+      "South gains D2 E2 D3 E3 F3 J4 K4 L4 I6 M6.",
+      "North has 95 fields and 2 timber. South has 85 fields and 2 timber.",
+      "The treaty has run its term. North wins by 95 fields to 85.",
+    ]
+  })
+}

@@ -586,3 +586,44 @@ test "undo keeps the foresight, and its prompt lists the floods for it" {
   for left in 1..=16 { expect floods_listed(session.respond("undo")) == left }
   expect session == Session { ..on_straight_river(), foresight: 16, undone: 16 }
 }
+
+test "an order that's refused, or its forecast, says why" {
+  var session = after_waiting(seed: 7, seasons: 0)
+  _ = session.respond("reinforce L7")
+  expect session.respond("dig L7") == ["L7 already has a wall or a ditch."]
+  expect session.respond("reinforce L9") == ["L9 isn't on the river's bank."]
+  _ = session.respond("reinforce K7")
+  for line in ["reinforce M7", "forecast reinforce M7"] {
+    expect session.respond(line) == ["M7 needs more timber than you have. Clear some trees first."]
+  }
+
+  var cut_off = after_waiting(seed: 194, seasons: 4)
+  _ = cut_off.respond("dig D5")
+  expect cut_off.respond("dig D4") == ["D4 is stranded across the water, where your crew can't go."]
+}
+
+test "a story tells of gains, then creep with no change of owner, and then fields within reach" {
+  var session = after_waiting(seed: 13, seasons: 7)
+  story = """
+    The high flood of season 8:
+      North gains L7.
+      The river creeps past J7, with no change of owner.
+      North can reach J7 again.
+    """
+  expect session.respond("wait").join("\n").contains("\n{story}\n\n")
+  expect session.respond("look J7") == ["J7 is North's: silt, with a strength of 14."]
+}
+
+test "a past map is asked for by one number, and has a heading and that season's story" {
+  var session = after_waiting(seed: 7, seasons: 0)
+  opening_map = copy session.opening()[2..22]
+  _ = session.respond("wait")
+  expect session.respond("map 0") == ["When the treaty was signed:"] + opening_map
+
+  first = session.respond("map 1")
+  expect first[0] == "After season 1:"
+  expect first.last_items(2)
+    == ["North built a wall at G4. South waited.", "The great flood of season 1: the banks hold."]
+  expect session.respond("map two") == ["Give a season by its number, as in: map 3"]
+  expect session.respond("map 1 2") == ["That isn't a command. Type help for the list."]
+}
