@@ -83,7 +83,7 @@ fn main() -> u8 {
     new_session(options)
   }
 
-  Console.print("THE RIVER IS THE BORDER (valley {session.seed})")
+  Console.print("THE RIVER IS THE BORDER (valley {session.chronicle.seed})")
   if options.watch {
     print(session.watch())
   } else {

@@ -1,6 +1,7 @@
 // A player's game against the computer. It takes whole lines, and answers with whole lines.
-part proofs/retracing, proofs/new_foresight
+part proofs/undo, proofs/new_foresight
 
+import ./chronicle { Chronicle }
 import ./command { Command }
 import ./computer { Foresight }
 import ./game { Game, Orders }
@@ -9,7 +10,6 @@ import ./grid { Field }
 import ./map { Marks, Style }
 import ./report
 import ./saved_game { BadLine, Header, Undone }
-import ./survey
 import ./terrain { Order }
 import ./treaty { Deeds, Estate }
 
@@ -25,40 +25,22 @@ const player_foresight = 4
 const min_floods_shown = 6
 
 pub type Session {
-  pub readonly seed: Int,
+  pub readonly chronicle: Chronicle,
   player: Estate,
   foresight: Foresight,
   style: Style,
-  game: Game,
-  past: List<Season> = [],
   undone: Undone = 0,
   file: GameFile = GameFile.unsaved(),
   just_refused_to_quit: Bool = false,
   pub readonly has_quit: Bool = false,
 }
-  // The game is what the seasons' orders made of the seed's valley, and each order was allowed.
-  claim @past.size == @game.seasons_played
-  claim every at in 0..@past.size { @past[at].start.seasons_played == at }
-  claim (if @past.is_empty() { @game } else { @past[0].start }) == survey.new_game(@seed)
-  claim every at in 0..@past.size {
-    @past[at].led_to(if at + 1 == @past.size { @game } else { @past[at + 1].start })
-  }
-
-// A season that has been played: the game as it began, its orders, and what was told of it.
-data Season { start: Game, orders: Orders, story: List<Text> }
-
-spec fn Season.led_to(self, next: Game) -> Bool {
-  not @start.is_over()
-    and @start.allows(:north, @orders.north)
-    and @start.allows(:south, @orders.south)
-    and @start.after(@orders) returns _
-    and @start.after(@orders) == next
-}
 
 pub fn Session.start(header: Header, style: Style = :plain) -> Session {
   Header { seed, player, foresight, undone } = header
-  Session { seed, player, foresight, style, game: survey.new_game(seed), undone }
+  Session { chronicle: Chronicle(seed), player, foresight, style, undone }
 }
+
+pub fn Session.game(self) -> read Game { @chronicle.game }
 
 // Plays a file's seasons again as they're written, whatever the computer would have chosen. Fails
 // at the first bad line.
@@ -68,31 +50,31 @@ pub fn Session.resume(lines: [Str], take file: GameFile, style: Style = :plain) 
   claim if succeeds {
     saved_game.parse_header(lines) returns written
       and result.header() == written
-      and result.past.size == lines.size - first
-      and every at in 0..result.past.size {
-        saved_game.parse_season(lines[first + at]) == result.past[at].orders
+      and result.chronicle.past.size == lines.size - first
+      and every at in 0..result.chronicle.past.size {
+        saved_game.parse_season(lines[first + at]) == result.chronicle.past[at].orders
       }
   }
 
   header = saved_game.parse_header(lines)
   var session = Session { ..Session.start(header, style), file }
   for at in saved_game.header_line_count..lines.size {
-    invariant session.header() == header and session.past.size == at - first
-    invariant every done in 0..session.past.size {
-      saved_game.parse_season(lines[first + done]) == session.past[done].orders
+    invariant session.header() == header and session.chronicle.past.size == at - first
+    invariant every done in 0..session.chronicle.past.size {
+      saved_game.parse_season(lines[first + done]) == session.chronicle.past[done].orders
     }
 
     number = at + 1
-    if session.game.is_over() { fail BadLine { number, problem: "the game is already over" } }
+    if session.game().is_over() { fail BadLine { number, problem: "the game is already over" } }
     orders = saved_game.parse_season(lines[at])
       else fail saved_game.expected(number, "North's order and South's, as in: dig F4, wait")
     for estate in Estate.all {
-      if not session.game.allows(estate, orders.of(estate)) {
+      if not session.game().allows(estate, orders.of(estate)) {
         fail BadLine { number, problem: "{estate.title}'s order wasn't allowed in that season" }
       }
     }
 
-    _ = session.carry_out(orders)
+    _ = session.chronicle.carry_out(orders)
   }
 
   session
@@ -121,17 +103,13 @@ pub fn Session.respond(edit self, line: Str) -> List<Text> {
   match given {
     :give(order) => @give(order)
     :forecast(order) => @forecast(order)
-    :hint => if @game.is_over() { [game_over] } else { [@hint()] }
-    :banks => if @game.is_over() { [game_over] } else { report.banks(@game) }
-    :look(field) => [report.field_details(@game, field)]
+    :hint => if @game().is_over() { [game_over] } else { [@hint()] }
+    :banks => if @game().is_over() { [game_over] } else { report.banks(@game()) }
+    :look(field) => [report.field_details(@game(), field)]
     :map => @overview()
     :past_map(number) => @past_map(number)
     :changes => @changes()
-    :history => if @past.is_empty() {
-      ["Nothing has happened yet."]
-    } else {
-      @past.flat_map(season => season.story)
-    }
+    :history => @chronicle.history()
     :foresight => ["{@player.rival().title} looks {report.floods_ahead(@foresight)}."]
     :set_foresight(foresight) => @set_foresight(foresight)
     :undo => @undo()
@@ -152,12 +130,12 @@ pub fn Session.respond(edit self, line: Str) -> List<Text> {
 // Has the computer play both estates to the end, and returns all that there is to see.
 pub fn Session.watch(edit self) -> List<Text> {
   var lines = @valley() + map.key(@player)
-  while not @game.is_over() {
-    story = @play_season(computer.choose(@game, @player, @foresight))
-    lines.append([""] + @valley() + [""] + story + [report.standing(@game)])
+  while not @game().is_over() {
+    story = @play_season(computer.choose(@game(), @player, @foresight))
+    lines.append([""] + @valley() + [""] + story + [report.standing(@game())])
   }
 
-  lines + [""] + @changes() + [report.verdict(@game)]
+  lines + [""] + @changes() + [report.verdict(@game())]
 }
 
 fn Session.give(edit self, order: Order?) -> List<Text> {
@@ -168,19 +146,19 @@ fn Session.give(edit self, order: Order?) -> List<Text> {
 
 // Returns why the player can't give the order now, or none if they can.
 fn Session.objection(self, order: Order?) -> Text? {
-  if @game.is_over() { return game_over }
+  if @game().is_over() { return game_over }
   given = try order
-  refusal = try @game.refusal(@player, given)
+  refusal = try @game().refusal(@player, given)
   "{given.field} {refusal.reason}."
 }
 
 fn Session.play_season(edit self, order: Order?) -> List<Text> {
-  proved require not @game.is_over() and @game.allows(@player, order)
+  proved require not @game().is_over() and @game().allows(@player, order)
 
   // The computer chooses from the game as the season began, so it can't have seen this order.
   spec before = old self
-  spec chosen = computer.choose(before.game, before.player.rival(), before.foresight)
-  claim @game == before.game.after(
+  spec chosen = computer.choose(before.game(), before.player.rival(), before.foresight)
+  claim @game() == before.game().after(
     if before.player == :north {
       Orders { north: order, south: chosen }
     } else {
@@ -188,39 +166,26 @@ fn Session.play_season(edit self, order: Order?) -> List<Text> {
     }
   )
 
-  reply = computer.choose(@game, @player.rival(), @foresight)
+  reply = computer.choose(@game(), @player.rival(), @foresight)
   orders = match @player {
     :north => Orders { north: order, south: reply }
     :south => Orders { north: reply, south: order }
   }
 
-  @carry_out(orders)
-}
-
-// Plays a season with both estates' orders, and returns what's told of it.
-fn Session.carry_out(edit self, orders: Orders) -> List<Text> {
-  proved require not @game.is_over()
-  proved require @game.allows(:north, orders.north) and @game.allows(:south, orders.south)
-
-  start = @game
-  shifts = @game.play_season(orders)
-  story = report.season(start, orders, shifts, @game)
-  @past.push(Season { start, orders, story })
-  story
+  @chronicle.carry_out(orders)
 }
 
 fn Session.undo(edit self) -> List<Text> {
-  if @past.is_empty() { return ["There's nothing to take back."] }
+  if @chronicle.past.is_empty() { return ["There's nothing to take back."] }
   if @undone == Int.max_value() { return ["No more undos can be counted."] }
   @take_back()
-  with_warning(["Season {@past.size + 1} is taken back."] + @overview(), @update_file())
+  with_warning(["Season {@chronicle.past.size + 1} is taken back."] + @overview(), @update_file())
 }
 
 fn Session.take_back(edit self) {
-  proved require not @past.is_empty()
+  proved require not @chronicle.past.is_empty()
 
-  last = @past.pop() else panic("a season has been played")
-  @game = last.start
+  @chronicle.take_back()
   @undone += 1
 }
 
@@ -231,25 +196,23 @@ fn Session.set_foresight(edit self, foresight: Foresight) -> List<Text> {
   claim self == Session { ..before, foresight, file: @file } and @file.name == before.file.name
 
   // The computer gets to see no flood unless the prompt listed it, or this answer does.
-  claim min(foresight, @game.seasons_left()) <= before.floods_shown()
-    or result.last() == report.coming_floods(@game, foresight)
+  claim min(foresight, @game().seasons_left()) <= before.floods_shown()
+    or result.last() == report.coming_floods(@game(), foresight)
 
-  sees_unshown_floods = min(foresight, @game.seasons_left()) > @floods_shown()
+  sees_unshown_floods = min(foresight, @game().seasons_left()) > @floods_shown()
   @foresight = foresight
 
   var lines = @update_file()
   lines.push("{@player.rival().title} now looks {report.floods_ahead(foresight)}.")
-  if sees_unshown_floods { lines.push(report.coming_floods(@game, @floods_shown())) }
+  if sees_unshown_floods { lines.push(report.coming_floods(@game(), @floods_shown())) }
   lines
 }
 
 fn Session.header(self) -> Header {
-  Header { seed: @seed, player: @player, foresight: @foresight, undone: @undone }
+  Header { seed: @chronicle.seed, player: @player, foresight: @foresight, undone: @undone }
 }
 
-fn Session.saved_text(self) -> Text {
-  saved_game.text(@header(), @past.map(season => season.orders))
-}
+fn Session.saved_text(self) -> Text { saved_game.text(@header(), @chronicle.orders()) }
 
 // Returns a line of warning if the write failed, and otherwise no lines.
 fn Session.update_file(edit self) -> List<Text> {
@@ -264,8 +227,8 @@ fn with_warning(answer: [Text], warning: [Text]) -> List<Text> {
 
 fn Session.forecast(self, order: Order?) -> List<Text> {
   if @objection(order) is some(objection) { return [objection] }
-  var future = @game, earlier = List<Deeds>(), story = List<Text>()
-  for outcome in computer.project(@game, @player, order, player_foresight) {
+  var future = copy @game(), earlier = List<Deeds>(), story = List<Text>()
+  for outcome in computer.project(@game(), @player, order, player_foresight) {
     earlier.push(future.deeds)
     story.append(report.flood(future, outcome.shifts, outcome.game))
     future = outcome.game
@@ -275,34 +238,34 @@ fn Session.forecast(self, order: Order?) -> List<Text> {
   ["FORECAST, if you {command.order_text(order)} now and then nobody acts:"]
     + @draw(future, earlier)
     + story
-    + ["You would hold {held} fields, and you hold {@game.deeds.held_by(@player)} now."]
+    + ["You would hold {held} fields, and you hold {@game().deeds.held_by(@player)} now."]
 }
 
 fn Session.hint(self) -> Text {
-  order = computer.choose(@game, @player, player_foresight)
+  order = computer.choose(@game(), @player, player_foresight)
   "In your place, the computer would {command.order_text(order)}."
 }
 
-// Season 0 is the signing of the treaty.
-fn Session.game_after(self, number: Size) -> read Game {
-  if number == @past.size { @game } else { @past[number].start }
-}
-
 fn Session.past_map(self, number: Int) -> List<Text> {
-  if not (0 <= number <= @past.size) { return ["There are maps for seasons 0 to {@past.size}."] }
-  if number == 0 {
-    return ["When the treaty was signed:"] + @draw(@game_after(0), [])
+  if not (0 <= number <= @chronicle.past.size) {
+    return ["There are maps for seasons 0 to {@chronicle.past.size}."]
   }
 
-  season = @past[number - 1]
-  ["After season {number}:"] + @draw(@game_after(number), [season.start.deeds]) + season.story
+  if number == 0 {
+    return ["When the treaty was signed:"] + @draw(@chronicle.game_after(0), [])
+  }
+
+  season = @chronicle.past[number - 1]
+  ["After season {number}:"]
+    + @draw(@chronicle.game_after(number), [season.start.deeds])
+    + season.story
 }
 
 fn Session.changes(self) -> List<Text> {
   ["Since the treaty was signed:"]
-    + @draw(@game, @past.map(season => season.start.deeds))
-    + report.gains(@game_after(0).deeds, @game.deeds)
-    + [report.standing(@game)]
+    + @draw(@game(), @chronicle.past.map(season => season.start.deeds))
+    + report.gains(@chronicle.game_after(0).deeds, @game().deeds)
+    + [report.standing(@game())]
 }
 
 fn Session.draw(self, game: Game, earlier: [Deeds], threatened: [Field] = []) -> List<Text> {
@@ -311,10 +274,10 @@ fn Session.draw(self, game: Game, earlier: [Deeds], threatened: [Field] = []) ->
 
 // The map as it stands, with the last flood's gains and losses.
 fn Session.valley(self) -> List<Text> {
-  earlier = @past.last_items(1).map(season => season.start.deeds)
-  threatened = computer.project(@game, @player, none, 1)
+  earlier = @chronicle.past.last_items(1).map(season => season.start.deeds)
+  threatened = computer.project(@game(), @player, none, 1)
     .flat_map(outcome => outcome.shifts.map(shift => shift.field))
-  @draw(@game, earlier, threatened)
+  @draw(@game(), earlier, threatened)
 }
 
 // The answer to `map`.
@@ -325,23 +288,24 @@ fn Session.floods_shown(self) -> Size { max(min_floods_shown, @foresight) }
 
 // The computer would give the same order in any game with the floods that the prompt shows.
 pub proof fn the_computer_knows_only_what_is_shown(session: Session, other: Game) {
-  require not session.game.is_over() and session.game.is_alike_for(other, session.floods_shown())
+  require not session.game().is_over()
+    and session.game().is_alike_for(other, session.floods_shown())
 
   spec rival = session.player.rival()
-  claim if computer.chooses_alike(session.game, other, rival, session.foresight) returns is_same {
+  claim if computer.chooses_alike(session.game(), other, rival, session.foresight) returns is_same {
     is_same
   }
 }
 
 // What the player needs to know before the next order, ending with the prompt.
 fn Session.prospects(self) -> List<Text> {
-  if @game.is_over() {
-    return [report.verdict(@game) + report.taken_back(@undone), game_over]
+  if @game().is_over() {
+    return [report.verdict(@game()) + report.taken_back(@undone), game_over]
   }
 
   [
-    report.standing(@game),
-    report.coming_floods(@game, @floods_shown()),
-    "{report.season_title(@game)}. Your order, {@player.title}? (or help)",
+    report.standing(@game()),
+    report.coming_floods(@game(), @floods_shown()),
+    "{report.season_title(@game())}. Your order, {@player.title}? (or help)",
   ]
 }

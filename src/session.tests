@@ -1,12 +1,14 @@
+import ./chronicle { chronicle_of }
 import ./game { season_count, timber_from }
 import ./grid { all_fields }
 import ./map { mark_on, symbols_on }
 import ./samples { bare_terrain, field_named, game_on, game_with_h3_lost_in, oxbow, straight }
+import ./survey
 import ./terrain { Flood, Soil, Work, ditch_strength, wall_strength }
 
 // A session in any valley, even one that no seed gives. Its seed is wrong, so don't save it.
 fn Session.new(take game: Game, player: Estate, foresight: Foresight) -> Session {
-  Session { seed: 0, player, foresight, style: :plain, game }
+  Session { chronicle: chronicle_of(game), player, foresight, style: :plain }
 }
 
 fn on_straight_river(player: Estate = :south) -> Session {
@@ -51,7 +53,7 @@ test "the computer looks as far ahead as it was told to" {
     // When it plays both estates, that goes for the player's too.
     var watched = Session.new(game_with_h3_lost_in(season), :north, foresight)
     _ = watched.watch()
-    expect (watched.past[0].story[0] == "North waited. South waited.") == does_wait
+    expect (watched.chronicle.past[0].story[0] == "North waited. South waited.") == does_wait
   }
 }
 
@@ -118,7 +120,7 @@ test "every hint can be followed, and there's no advice after the end" {
   for season in 1..=16 {
     hint = session.respond("hint")[0]
     _ = session.respond(hint.trim_prefix("In your place, the computer would ").trim_suffix("."))
-    expect session.game.seasons_played == season
+    expect session.game().seasons_played == season
   }
 
   for line in ["hint", "banks", "forecast"] { expect session.respond(line) == [game_over] }
@@ -140,7 +142,7 @@ test "commands that take no time describe the game as it stands, and change noth
   _ = session.respond("wait")
   before = session
   expect session.respond("look H3") == ["H3 is North's: loam, with a strength of 6."]
-  expect session.respond("banks") == report.banks(before.game)
+  expect session.respond("banks") == report.banks(before.game())
   expect session.respond("map").has(map.key(:north)[2])
   expect session.respond("rules").join("\n") == rules.trim_end()
   expect session.respond("help").join("\n") == command.help
@@ -172,10 +174,10 @@ fn expect_marks(lines: [Text], player: Estate, games: [Game]) {
 test "every gain and loss is on that season's map, both then and later" {
   player = each(Estate.all)
   var session = Session.new(survey.new_game(each(0..3)), player, 2)
-  var games: List<Game> = [session.game]
+  var games: List<Game> = [session.game()]
   for season in 1..=16 {
     lines = session.respond("wait")
-    games.push(session.game)
+    games.push(session.game())
     expect_marks(lines, player, games.last_items(2))
     expect_marks([""] + session.respond("map"), player, games.last_items(2))
     expect_marks(session.respond("changes"), player, games)
@@ -190,7 +192,7 @@ test "a forecast marks the gains and losses from now on, in every season" {
   player = each(Estate.all)
   var session = Session.new(survey.new_game(each(0..3)), player, 1)
   for season in 1..=16 {
-    now = session.game
+    now = copy session.game()
     order = computer.choose(now, player, 2)
     var future = now.after(Orders.only(player, order))
     var games: List<Game> = [now, future]
@@ -256,7 +258,7 @@ test "! marks each field that would give way next, and hides no trees" {
   var session = Session.new(survey.new_game(each(0..3)), each(Estate.all), 1)
   for season in 1..=16 {
     lines = session.respond("wait")[1..]
-    now = session.game
+    now = session.game()
     shifts = if season == 16 { [] } else { now.terrain.flooded(now.almanac[season]).shifts }
     for field in all_fields {
       expect symbols_on(lines, field).has('!') == shifts.any(shift => shift.field == field)
@@ -273,13 +275,13 @@ fn after_waiting(seed: Int, seasons: Size) -> Session {
 
 // Gives the order, and returns what the season's flood did, without the works or the heading.
 fn Session.flood_after(edit self, line: Str) -> List<Text> {
-  played = @past.size
+  played = @chronicle.past.size
   _ = @respond(line)
-  @past[played].story[2..].map(event => copy event.trim())
+  @chronicle.past[played].story[2..].map(event => copy event.trim())
 }
 
 fn Session.field_counts(self) -> (Int, Int) {
-  (@game.deeds.held_by(:north), @game.deeds.held_by(:south))
+  (@game().deeds.held_by(:north), @game().deeds.held_by(:south))
 }
 
 test "a dug neck breaks before its loop can creep" {
@@ -381,7 +383,7 @@ test "a watched game maps every season's gains and losses" {
   tops = List.filled_by(lines.size, at => at).filter(at => lines[at].contains("A   B   C"))
   expect tops.size == 18
 
-  games = session.past.map(season => season.start) + [session.game]
+  games = session.chronicle.past.map(season => season.start) + [session.game()]
   for season in 1..=16 {
     expect_marks(lines[tops[season] - 1..], player, games[season - 1..season + 1])
   }
@@ -453,9 +455,9 @@ test "the rules and the help give the numbers that the game uses" {
 test "undo gives the game before each season in turn, and what map showed then" {
   var session = Session.new(survey.new_game(each(38, 194)), each(Estate.all), 2)
   var earlier = List<Session>()
-  while not session.game.is_over() {
+  while not session.game().is_over() {
     earlier.push(session)
-    _ = session.respond(command.order_text(computer.choose(session.game, session.player, 1)))
+    _ = session.respond(command.order_text(computer.choose(session.game(), session.player, 1)))
   }
 
   for season in reverse 1..=16 {
@@ -512,7 +514,7 @@ type Step = undo | wait | foresight(Foresight) | work(u8)
 test "a resumed game is the game that was left" (seed: Int, player: Estate, steps: [Step; 32]) {
   var session = Session.start(Header { seed, player, foresight: 1 })
   for step in steps {
-    allowed = session.game.allowed_orders(player)
+    allowed = session.game().allowed_orders(player)
     _ = session.respond(match step {
       :undo => "undo"
       :foresight(floods) => "foresight {floods}"
@@ -529,9 +531,9 @@ test "a file's order is refused exactly when the player's would be, for either e
   before = after_waiting(seed: 194, seasons: 2)
   for field in all_fields.filter(field => field.column < 4) {
     orders = Orders.only(estate, Order { work, field })
-    text = saved_game.text(before.header(), before.past.map(season => season.orders) + [orders])
-    if before.game.refusal(estate, Order { work, field }) is none {
-      expect resumed(text).game == before.game.after(orders)
+    text = saved_game.text(before.header(), before.chronicle.orders() + [orders])
+    if before.game().refusal(estate, Order { work, field }) is none {
+      expect resumed(text).game() == before.game().after(orders)
     } else {
       expect resumed(text) fails BadLine { number: 8, .. }
     }

@@ -8,21 +8,21 @@ pub fn a_new_foresight_plays_like_an_old_one(
   take steady: Session,
   order: Order?,
 ) -> Bool {
-  proved require changed.game == steady.game and changed.player == steady.player
-  proved require not steady.game.is_over() and steady.game.allows(steady.player, order)
+  proved require changed.game() == steady.game() and changed.player == steady.player
+  proved require not steady.game().is_over() and steady.game().allows(steady.player, order)
   claim result
 
   _ = changed.set_foresight(steady.foresight)
   _ = changed.play_season(order)
   _ = steady.play_season(order)
-  changed.game == steady.game
+  changed.game() == steady.game()
     and changed.foresight == steady.foresight
-    and changed.past.last()?.orders == steady.past.last()?.orders
+    and changed.chronicle.past.last()?.orders == steady.chronicle.past.last()?.orders
 }
 
 // Taking a season back doesn't take back a foresight that was set since.
 pub fn undo_keeps_the_foresight(before: Session, order: Order?, foresight: Foresight) -> Bool {
-  proved require not before.game.is_over() and before.game.allows(before.player, order)
+  proved require not before.game().is_over() and before.game().allows(before.player, order)
   claim result
 
   var session = copy before
