@@ -1,4 +1,5 @@
 // The text of a game's file. It has no map, since the seed and the orders decide everything.
+import ./chronicle { Chronicle }
 import ./command
 import ./computer { Foresight }
 import ./game { Orders, season_count }
@@ -54,6 +55,32 @@ pub fn parse_header(lines: [Str]) -> Header {
   Header { seed, player, foresight, undone }
 }
 
+// Plays the seasons after the header again as they're written, whatever the computer would have
+// chosen. Fails at the first bad line.
+pub fn replay(seed: Int, lines: [Str]) -> Chronicle {
+  var replayed = Chronicle(seed)
+  for at in header_line_count..lines.size {
+    invariant replayed.seed == seed and replayed.past.size == at - header_line_count
+    invariant every done in 0..replayed.past.size {
+      parse_season(lines[header_line_count + done]) == replayed.past[done].orders
+    }
+
+    number = at + 1
+    if replayed.game.is_over() { fail BadLine { number, problem: "the game is already over" } }
+    orders = parse_season(lines[at])
+      else fail expected(number, "North's order and South's, as in: dig F4, wait")
+    for estate in Estate.all {
+      if not replayed.game.allows(estate, orders.of(estate)) {
+        fail BadLine { number, problem: "{estate.title}'s order wasn't allowed in that season" }
+      }
+    }
+
+    _ = replayed.carry_out(orders)
+  }
+
+  replayed
+}
+
 // Returns none unless the line is just as the game would write it.
 pub fn parse_season(line: Str) -> Orders? {
   (north_text, some(south_text)) = line.cut(',') else return none
@@ -69,6 +96,4 @@ fn number_after(label: Str, line: Str?, low: Int, high: Int) -> Int? {
   if "{number}" == digits and low <= number <= high { number } else { none }
 }
 
-pub fn expected(number: Int, form: Str) -> BadLine {
-  BadLine { number, problem: "expected {form}" }
-}
+fn expected(number: Int, form: Str) -> BadLine { BadLine { number, problem: "expected {form}" } }

@@ -9,7 +9,7 @@ import ./game_file { GameFile }
 import ./grid { Field }
 import ./map { Marks, Style }
 import ./report
-import ./saved_game { BadLine, Header, Undone }
+import ./saved_game { Header, Undone }
 import ./terrain { Order }
 import ./treaty { Deeds, Estate }
 
@@ -42,8 +42,7 @@ pub fn Session.start(header: Header, style: Style = :plain) -> Session {
 
 pub fn Session.game(self) -> read Game { @chronicle.game }
 
-// Plays a file's seasons again as they're written, whatever the computer would have chosen. Fails
-// at the first bad line.
+// Goes on with the game in a file's lines. Fails at the first bad one.
 pub fn Session.resume(lines: [Str], take file: GameFile, style: Style = :plain) -> Session {
   // The session has the file's header and every one of its seasons, as written.
   spec first = saved_game.header_line_count
@@ -56,28 +55,8 @@ pub fn Session.resume(lines: [Str], take file: GameFile, style: Style = :plain) 
       }
   }
 
-  header = saved_game.parse_header(lines)
-  var session = Session { ..Session.start(header, style), file }
-  for at in saved_game.header_line_count..lines.size {
-    invariant session.header() == header and session.chronicle.past.size == at - first
-    invariant every done in 0..session.chronicle.past.size {
-      saved_game.parse_season(lines[first + done]) == session.chronicle.past[done].orders
-    }
-
-    number = at + 1
-    if session.game().is_over() { fail BadLine { number, problem: "the game is already over" } }
-    orders = saved_game.parse_season(lines[at])
-      else fail saved_game.expected(number, "North's order and South's, as in: dig F4, wait")
-    for estate in Estate.all {
-      if not session.game().allows(estate, orders.of(estate)) {
-        fail BadLine { number, problem: "{estate.title}'s order wasn't allowed in that season" }
-      }
-    }
-
-    _ = session.chronicle.carry_out(orders)
-  }
-
-  session
+  Header { seed, player, foresight, undone } = saved_game.parse_header(lines)
+  Session { chronicle: saved_game.replay(seed, lines), player, foresight, style, undone, file }
 }
 
 pub fn Session.opening(self) -> List<Text> {

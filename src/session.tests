@@ -3,6 +3,7 @@ import ./game { season_count, timber_from }
 import ./grid { all_fields }
 import ./map { mark_on, symbols_on }
 import ./samples { bare_terrain, field_named, game_on, game_with_h3_lost_in, oxbow, straight }
+import ./saved_game { BadLine }
 import ./survey
 import ./terrain { Flood, Soil, Work, ditch_strength, wall_strength }
 
