@@ -1,17 +1,17 @@
 // A player's game against the computer. It takes whole lines, and answers with whole lines.
 part proofs/undo, proofs/new_foresight
 
+import ./atlas { Atlas }
 import ./chronicle { Chronicle }
 import ./command { Command }
 import ./computer { Foresight }
 import ./game { Game, Orders }
 import ./game_file { GameFile }
-import ./grid { Field }
-import ./map { Marks, Style }
+import ./map { Style }
 import ./report
 import ./saved_game { Header, Undone }
 import ./terrain { Order }
-import ./treaty { Deeds, Estate }
+import ./treaty { Estate }
 
 const rules: Str = embed "rules.txt"
 
@@ -86,8 +86,8 @@ pub fn Session.respond(edit self, line: Str) -> List<Text> {
     :banks => if @game().is_over() { [game_over] } else { report.banks(@game()) }
     :look(field) => [report.field_details(@game(), field)]
     :map => @overview()
-    :past_map(number) => @past_map(number)
-    :changes => @changes()
+    :past_map(number) => @atlas().past_map(number)
+    :changes => @atlas().changes()
     :history => @chronicle.history()
     :foresight => ["{@player.rival().title} looks {report.floods_ahead(@foresight)}."]
     :set_foresight(foresight) => @set_foresight(foresight)
@@ -108,19 +108,19 @@ pub fn Session.respond(edit self, line: Str) -> List<Text> {
 
 // Has the computer play both estates to the end, and returns all that there is to see.
 pub fn Session.watch(edit self) -> List<Text> {
-  var lines = @valley() + map.key(@player)
+  var lines = @atlas().valley_with_key()
   while not @game().is_over() {
     story = @play_season(computer.choose(@game(), @player, @foresight))
-    lines.append([""] + @valley() + [""] + story + [report.standing(@game())])
+    lines.append([""] + @atlas().valley() + [""] + story + [report.standing(@game())])
   }
 
-  lines + [""] + @changes() + [report.verdict(@game())]
+  lines + [""] + @atlas().changes() + [report.verdict(@game())]
 }
 
 fn Session.give(edit self, order: Order?) -> List<Text> {
   if @objection(order) is some(objection) { return [objection] }
   story = @play_season(order)
-  with_warning([""] + @valley() + [""] + story + [""] + @prospects(), @update_file())
+  with_warning([""] + @atlas().valley() + [""] + story + [""] + @prospects(), @update_file())
 }
 
 // Returns why the player can't give the order now, or none if they can.
@@ -206,18 +206,7 @@ fn with_warning(answer: [Text], warning: [Text]) -> List<Text> {
 
 fn Session.forecast(self, order: Order?) -> List<Text> {
   if @objection(order) is some(objection) { return [objection] }
-  var future = copy @game(), earlier = List<Deeds>(), story = List<Text>()
-  for outcome in computer.project(@game(), @player, order, player_foresight) {
-    earlier.push(future.deeds)
-    story.append(report.flood(future, outcome.shifts, outcome.game))
-    future = outcome.game
-  }
-
-  held = future.deeds.held_by(@player)
-  ["FORECAST, if you {command.order_text(order)} now and then nobody acts:"]
-    + @draw(future, earlier)
-    + story
-    + ["You would hold {held} fields, and you hold {@game().deeds.held_by(@player)} now."]
+  @atlas().forecast(order, computer.project(@game(), @player, order, player_foresight))
 }
 
 fn Session.hint(self) -> Text {
@@ -225,42 +214,12 @@ fn Session.hint(self) -> Text {
   "In your place, the computer would {command.order_text(order)}."
 }
 
-fn Session.past_map(self, number: Int) -> List<Text> {
-  if not (0 <= number <= @chronicle.past.size) {
-    return ["There are maps for seasons 0 to {@chronicle.past.size}."]
-  }
-
-  if number == 0 {
-    return ["When the treaty was signed:"] + @draw(@chronicle.game_after(0), [])
-  }
-
-  season = @chronicle.past[number - 1]
-  ["After season {number}:"]
-    + @draw(@chronicle.game_after(number), [season.start.deeds])
-    + season.story
-}
-
-fn Session.changes(self) -> List<Text> {
-  ["Since the treaty was signed:"]
-    + @draw(@game(), @chronicle.past.map(season => season.start.deeds))
-    + report.gains(@chronicle.game_after(0).deeds, @game().deeds)
-    + [report.standing(@game())]
-}
-
-fn Session.draw(self, game: Game, earlier: [Deeds], threatened: [Field] = []) -> List<Text> {
-  map.draw(game, Marks { viewer: @player, earlier, threatened }, @style)
-}
-
-// The map as it stands, with the last flood's gains and losses.
-fn Session.valley(self) -> List<Text> {
-  earlier = @chronicle.past.last_items(1).map(season => season.start.deeds)
-  threatened = computer.project(@game(), @player, none, 1)
-    .flat_map(outcome => outcome.shifts.map(shift => shift.field))
-  @draw(@game(), earlier, threatened)
+fn Session.atlas(self) -> Atlas {
+  Atlas { chronicle: @chronicle, viewer: @player, style: @style }
 }
 
 // The answer to `map`.
-fn Session.overview(self) -> List<Text> { @valley() + map.key(@player) + [""] + @prospects() }
+fn Session.overview(self) -> List<Text> { @atlas().valley_with_key() + [""] + @prospects() }
 
 // How many floods the prompt lists, if that many are left.
 fn Session.floods_shown(self) -> Size { max(min_floods_shown, @foresight) }

@@ -1,6 +1,6 @@
 import ./chronicle { chronicle_of }
 import ./game { season_count, timber_from }
-import ./grid { all_fields }
+import ./grid { Field, all_fields }
 import ./map { mark_on, symbols_on }
 import ./samples { bare_terrain, field_named, game_on, game_with_h3_lost_in, oxbow, straight }
 import ./saved_game { BadLine }
