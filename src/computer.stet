@@ -1,6 +1,6 @@
 // The computer's choice of works. It's given only the game as the season began, so it can't know
 // its rival's order. It reads the almanac as far as its foresight, and no further.
-part proofs/foresight
+part proofs/beyond_foresight
 
 import ./game { Game, Orders, season_count }
 import ./terrain { Order, Shift }

@@ -1,5 +1,5 @@
 // A player's game against the computer. It takes whole lines, and answers with whole lines.
-part proofs/undo, proofs/new_foresight
+part proofs/changing_foresight, proofs/shown_floods, proofs/undo
 
 import ./atlas { Atlas }
 import ./chronicle { Chronicle }
@@ -223,17 +223,6 @@ fn Session.overview(self) -> List<Text> { @atlas().valley_with_key() + [""] + @p
 
 // How many floods the prompt lists, if that many are left.
 fn Session.floods_shown(self) -> Size { max(min_floods_shown, @foresight) }
-
-// The computer would give the same order in any game with the floods that the prompt shows.
-pub proof fn the_computer_knows_only_what_is_shown(session: Session, other: Game) {
-  require not session.game().is_over()
-    and session.game().is_alike_for(other, session.floods_shown())
-
-  spec rival = session.player.rival()
-  claim if computer.chooses_alike(session.game(), other, rival, session.foresight) returns is_same {
-    is_same
-  }
-}
 
 // What the player needs to know before the next order, ending with the prompt.
 fn Session.prospects(self) -> List<Text> {
