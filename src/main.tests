@@ -239,15 +239,15 @@ test "a failed write is told above the prompt, and the next season tries again" 
     write_file("notes.txt", "my notes")
     _ = ask(game, "save a.txt")
     scenarios.set_disk_fault(:full)
-    complaint = "Couldn't save to a.txt: the disk is full.\n"
+    warning = "Couldn't save to a.txt: the disk is full.\n"
     for line in ["wait", "undo", "wait"] {
       usual = ask(unsaved, line)
       prompt = "{usual.lines().last_items(1)[0]}\n"
-      expect ask(game, line) == usual.trim_suffix(prompt) + complaint + prompt
+      expect ask(game, line) == usual.trim_suffix(prompt) + warning + prompt
     }
 
     for line in ["map", "dig A1"] { expect ask(game, line) == ask(unsaved, line) }
-    expect ask(game, "save a.txt") == complaint
+    expect ask(game, "save a.txt") == warning
     expect ask(game, "save notes.txt") == "notes.txt already exists. Choose another name.\n"
     expect read_file("a.txt") == duel_after(0)
 
@@ -573,10 +573,10 @@ test "only a foresight that's set is written, and it stands if that fails" with 
     game = start_game("--seed 194")
     _ = ask(game, "save a.txt")
     scenarios.set_disk_fault(:full)
-    complaint = "Couldn't save to a.txt: the disk is full.\n"
+    warning = "Couldn't save to a.txt: the disk is full.\n"
     expect ask(game, "foresight 7")
-      .starts_with("{complaint}North now looks 7 floods ahead.\nFloods to come: ")
-    expect ask(game, "foresight 1") == "{complaint}North now looks 1 flood ahead.\n"
+      .starts_with("{warning}North now looks 7 floods ahead.\nFloods to come: ")
+    expect ask(game, "foresight 1") == "{warning}North now looks 1 flood ahead.\n"
 
     scenarios.set_disk_fault(:ok)
     expect ask(game, "foresight") == "North looks 1 flood ahead.\n"

@@ -6,7 +6,7 @@ import ./chronicle { Chronicle }
 import ./command { Command }
 import ./computer { Foresight }
 import ./game { Game, Orders }
-import ./game_file { GameFile }
+import ./game_file { FailedWrite, GameFile }
 import ./map { Style }
 import ./report
 import ./saved_game { Header, Undone }
@@ -92,7 +92,7 @@ pub fn Session.respond(edit self, line: Str) -> List<Text> {
     :foresight => ["{@player.rival().title} looks {report.floods_ahead(@foresight)}."]
     :set_foresight(foresight) => @set_foresight(foresight)
     :undo => @undo()
-    :save(name) => [@file.save_as(name, @saved_text())]
+    :save(name) => [@save(name)]
     :rules => rules.lines().map(rule => copy rule)
     :help => command.help.lines().map(entry => copy entry)
     :quit if @file.last_write_failed and not was_warned => {
@@ -181,7 +181,8 @@ fn Session.set_foresight(edit self, foresight: Foresight) -> List<Text> {
   sees_unshown_floods = min(foresight, @game().seasons_left()) > @floods_shown()
   @foresight = foresight
 
-  var lines = @update_file()
+  var lines = List<Text>()
+  if @update_file() is some(failed) { lines.push(failed.warning) }
   lines.push("{@player.rival().title} now looks {report.floods_ahead(foresight)}.")
   if sees_unshown_floods { lines.push(report.coming_floods(@game(), @floods_shown())) }
   lines
@@ -193,15 +194,16 @@ fn Session.header(self) -> Header {
 
 fn Session.saved_text(self) -> Text { saved_game.text(@header(), @chronicle.orders()) }
 
-// Returns a line of warning if the write failed, and otherwise no lines.
-fn Session.update_file(edit self) -> List<Text> {
-  if @file.update(@saved_text()) is some(complaint) { [complaint] } else { [] }
+fn Session.save(edit self, name: Str) -> Text {
+  @file.save_as(name, @saved_text())?.warning else "Saved to {name}."
 }
 
+fn Session.update_file(edit self) -> FailedWrite? { @file.update(@saved_text()) }
+
 // An answer with a map is taller than many terminals, so a warning goes just above its last line.
-fn with_warning(answer: [Text], warning: [Text]) -> List<Text> {
-  last = answer.size - 1
-  answer[..last] + warning + answer[last..]
+fn with_warning(take answer: List<Text>, failure: FailedWrite?) -> List<Text> {
+  if failure is some(failed) { answer.insert(answer.size - 1, failed.warning) }
+  answer
 }
 
 fn Session.forecast(self, order: Order?) -> List<Text> {
