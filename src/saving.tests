@@ -2,11 +2,7 @@
 import file_details
 import io
 import system { FakeDisk }
-import ./computer { Foresight }
 import ./game { SeasonsPlayed }
-import ./game_file { GameFile }
-import ./saved_game { Header }
-import ./session { Session }
 
 with Fs, Disk, FileInfo, FileControl = FakeDisk.new()
 
@@ -92,14 +88,14 @@ test "every failed write is told once, in the last three lines of an answer that
   }
 }
 
-const not_saved = "Your game isn't saved. Type save and a file's name, or quit again."
+const quit_warning = "Your game isn't saved. Type save and a file's name, or quit again."
 
 test "after a failed write, only a quit straight after the warning leaves" {
   var game = game_with_its_folder_away()
   _ = game.respond("wait")
-  expect game.respond("quit") == [not_saved]
+  expect game.respond("quit") == [quit_warning]
   _ = game.respond("map")
-  expect game.respond("q") == [not_saved]
+  expect game.respond("q") == [quit_warning]
   expect game.respond("") == [] and not game.has_quit
   expect game.respond("quit") == [] and game.has_quit
 }
@@ -107,7 +103,7 @@ test "after a failed write, only a quit straight after the warning leaves" {
 test "one quit leaves once a write has succeeded, under any name" {
   var game = game_with_its_folder_away()
   _ = game.respond("wait")
-  expect game.respond("quit") == [not_saved]
+  expect game.respond("quit") == [quit_warning]
   io.rename("away", "keep")
   name = each("keep/a.txt", "b.txt")
   expect game.respond("save {name}") == ["Saved to {name}."]
@@ -156,7 +152,7 @@ test "quit leaves exactly when the last write worked, or it has just warned me" 
     // What would happen if I quit here.
     var trial = copy game
     should_leave = was_just_warned or not is_unsaved
-    expect trial.respond("quit") == if should_leave { [] } else { [not_saved] }
+    expect trial.respond("quit") == if should_leave { [] } else { [quit_warning] }
     expect trial.has_quit == should_leave
   }
 }

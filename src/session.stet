@@ -1,4 +1,5 @@
 // A player's game against the computer. It takes whole lines, and answers with whole lines.
+part saving
 part proofs/changing_foresight, proofs/shown_floods, proofs/undo
 
 import ./atlas { Atlas }
@@ -16,8 +17,6 @@ import ./treaty { Estate }
 const rules: Str = embed "rules.txt"
 
 const game_over = "The game is over. Type changes, history, map 3 or quit."
-
-const not_saved = "Your game isn't saved. Type save and a file's name, or quit again."
 
 // How many floods the player's forecasts and hints look ahead.
 const player_foresight = 4
@@ -42,23 +41,6 @@ pub fn Session.start(header: Header, style: Style = :plain) -> Session {
 
 pub fn Session.game(self) -> read Game { @chronicle.game }
 
-// Goes on with the game in a file's lines. Fails at the first bad one.
-pub fn Session.resume(lines: [Str], take file: GameFile, style: Style = :plain) -> Session {
-  // The session has the file's header and every one of its seasons, as written.
-  spec first = saved_game.header_line_count
-  claim if succeeds {
-    saved_game.parse_header(lines) returns written
-      and result.header() == written
-      and result.chronicle.past.size == lines.size - first
-      and every at in 0..result.chronicle.past.size {
-        saved_game.parse_season(lines[first + at]) == result.chronicle.past[at].orders
-      }
-  }
-
-  Header { seed, player, foresight, undone } = saved_game.parse_header(lines)
-  Session { chronicle: saved_game.replay(seed, lines), player, foresight, style, undone, file }
-}
-
 pub fn Session.opening(self) -> List<Text> {
   role =
     "You are {@player.title}. Hold more fields than {@player.rival().title} when the treaty ends."
@@ -77,7 +59,9 @@ pub fn Session.respond(edit self, line: Str) -> List<Text> {
   }
 
   if line.is_blank() { return [] }
-  was_warned = replace(edit @just_refused_to_quit, false)
+
+  // Any other line ends the refusal, even a mistake, so this has to come before the parsing.
+  just_refused_to_quit = replace(edit @just_refused_to_quit, false)
   given = command.parse(line) catch mistake { return [mistake.message] }
   match given {
     :give(order) => @give(order)
@@ -95,14 +79,7 @@ pub fn Session.respond(edit self, line: Str) -> List<Text> {
     :save(name) => [@save(name)]
     :rules => rules.lines().map(rule => copy rule)
     :help => command.help.lines().map(entry => copy entry)
-    :quit if @file.last_write_failed and not was_warned => {
-      @just_refused_to_quit = true
-      [not_saved]
-    }
-    :quit => {
-      @has_quit = true
-      []
-    }
+    :quit => @quit(just_refused_to_quit)
   }
 }
 
@@ -186,24 +163,6 @@ fn Session.set_foresight(edit self, foresight: Foresight) -> List<Text> {
   lines.push("{@player.rival().title} now looks {report.floods_ahead(foresight)}.")
   if sees_unshown_floods { lines.push(report.coming_floods(@game(), @floods_shown())) }
   lines
-}
-
-fn Session.header(self) -> Header {
-  Header { seed: @chronicle.seed, player: @player, foresight: @foresight, undone: @undone }
-}
-
-fn Session.saved_text(self) -> Text { saved_game.text(@header(), @chronicle.orders()) }
-
-fn Session.save(edit self, name: Str) -> Text {
-  @file.save_as(name, @saved_text())?.warning else "Saved to {name}."
-}
-
-fn Session.update_file(edit self) -> FailedWrite? { @file.update(@saved_text()) }
-
-// An answer with a map is taller than many terminals, so a warning goes just above its last line.
-fn with_warning(take answer: List<Text>, failure: FailedWrite?) -> List<Text> {
-  if failure is some(failed) { answer.insert(answer.size - 1, failed.warning) }
-  answer
 }
 
 fn Session.forecast(self, order: Order?) -> List<Text> {
