@@ -8,7 +8,8 @@ pub const starting_timber = 4
 
 pub type SeasonsPlayed = Int where 0 <= it <= season_count
 
-// The almanac gives each season's flood. A player is shown only the next few.
+// The almanac gives each season's flood. How much of it a player is shown depends on the computer's
+// foresight, and may be all of it.
 pub type Game {
   pub readonly terrain: Terrain,
   pub readonly deeds: Deeds,

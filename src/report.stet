@@ -108,36 +108,12 @@ pub fn flood(before: Game, shifts: [Shift], after: Game) -> List<Text> {
   heading = "The {size} flood of season {before.seasons_played + 1}:"
   if shifts.is_empty() { return ["{heading} the banks hold."] }
 
-  var events = gains(before.deeds, after.deeds)
-  kept = shifts.filter(shift => {
-    shift.movement == :creep and before.deeds.owner(shift.field) == after.deeds.owner(shift.field)
-  })
-
-  if not kept.is_empty() {
-    events.push(
-      "The river creeps past {list_fields(kept.map(shift => shift.field))}, with no change of owner."
-    )
-  }
-
-  for shift in shifts {
-    if shift.movement == :cutoff {
-      events.push("CUTOFF! The river breaks through at {shift.field}, and the border stays behind.")
-    }
-  }
-
-  events.append(strandings(before, after))
-  put_back = all_fields.filter(field => changed_hands_on_one_bank(field, before, after))
-  if not put_back.is_empty() {
-    events.push("The border moved at {list_fields(put_back)} by creep, before the cutoff.")
-  }
-
+  events = gains(before.deeds, after.deeds)
+    + creep_with_no_new_owner(before.deeds, shifts, after.deeds)
+    + cutoffs(shifts)
+    + strandings(before, after)
+    + creep_before_a_cutoff(before, after)
   [heading] + events.map(event => "  {event}")
-}
-
-// Creep takes a field across the river, so one that ends where it began was put back by a cutoff.
-fn changed_hands_on_one_bank(field: Field, before: Game, after: Game) -> Bool {
-  before.deeds.owner(field) != after.deeds.owner(field)
-    and before.terrain.river.bank_of(field) == after.terrain.river.bank_of(field)
 }
 
 // Names every field that has changed hands.
@@ -152,6 +128,22 @@ pub fn gains(before: Deeds, after: Deeds) -> List<Text> {
   lines
 }
 
+fn creep_with_no_new_owner(before: Deeds, shifts: [Shift], after: Deeds) -> List<Text> {
+  passed = shifts
+    .filter(shift => shift.movement == :creep)
+    .map(shift => shift.field)
+    .filter(field => before.owner(field) == after.owner(field))
+  if passed.is_empty() { return [] }
+  ["The river creeps past {list_fields(passed)}, with no change of owner."]
+}
+
+fn cutoffs(shifts: [Shift]) -> List<Text> {
+  shifts
+    .filter(shift => shift.movement == :cutoff)
+    .map(shift => "CUTOFF! The river breaks through at {shift.field}, and the border stays behind.")
+}
+
+// Names the fields that are newly across the water from their owner, and those that no longer are.
 fn strandings(before: Game, after: Game) -> List<Text> {
   var lines = List<Text>()
   for estate in Estate.all {
@@ -170,4 +162,16 @@ fn strandings(before: Game, after: Game) -> List<Text> {
   }
 
   lines
+}
+
+// Creep takes a field across the river, so one that changed hands and ends on the bank where it
+// began was put back by a cutoff.
+fn creep_before_a_cutoff(before: Game, after: Game) -> List<Text> {
+  put_back = all_fields.filter(field => {
+    before.deeds.owner(field) != after.deeds.owner(field)
+      and before.terrain.river.bank_of(field) == after.terrain.river.bank_of(field)
+  })
+
+  if put_back.is_empty() { return [] }
+  ["The border moved at {list_fields(put_back)} by creep, before the cutoff."]
 }
