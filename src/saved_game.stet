@@ -2,7 +2,7 @@
 import ./chronicle { Chronicle }
 import ./command
 import ./computer { Foresight }
-import ./game { Orders, season_count }
+import ./game { Game, Orders, season_count }
 import ./treaty { Estate }
 
 const heading = "The River Is the Border, saved game 1"
@@ -58,6 +58,15 @@ pub fn parse_header(lines: [Str]) -> Header {
 // Plays the seasons after the header again as they're written, whatever the computer would have
 // chosen. Fails at the first bad line.
 pub fn replay(seed: Int, lines: [Str]) -> Chronicle {
+  proved require lines.size >= header_line_count
+  claim if succeeds {
+    result.seed == seed
+      and result.past.size == lines.size - header_line_count
+      and every at in 0..result.past.size {
+        parse_season(lines[header_line_count + at]) == result.past[at].orders
+      }
+  }
+
   var replayed = Chronicle(seed)
   for at in header_line_count..lines.size {
     invariant replayed.seed == seed and replayed.past.size == at - header_line_count
@@ -65,20 +74,32 @@ pub fn replay(seed: Int, lines: [Str]) -> Chronicle {
       parse_season(lines[header_line_count + done]) == replayed.past[done].orders
     }
 
-    number = at + 1
-    if replayed.game.is_over() { fail BadLine { number, problem: "the game is already over" } }
-    orders = parse_season(lines[at])
-      else fail expected(number, "North's order and South's, as in: dig F4, wait")
-    for estate in Estate.all {
-      if not replayed.game.allows(estate, orders.of(estate)) {
-        fail BadLine { number, problem: "{estate.title}'s order wasn't allowed in that season" }
-      }
-    }
-
+    orders = next_orders(replayed.game, lines[at], number: at + 1)
     _ = replayed.carry_out(orders)
   }
 
   replayed
+}
+
+// Reads a season's line, and fails unless the game can go on with its orders.
+fn next_orders(game: Game, line: Str, number: Int) -> Orders {
+  claim if succeeds {
+    parse_season(line) == result
+      and not game.is_over()
+      and game.allows(:north, result.north)
+      and game.allows(:south, result.south)
+  }
+
+  if game.is_over() { fail BadLine { number, problem: "the game is already over" } }
+  orders =
+    parse_season(line) else fail expected(number, "North's order and South's, as in: dig F4, wait")
+  for estate in Estate.all {
+    if not game.allows(estate, orders.of(estate)) {
+      fail BadLine { number, problem: "{estate.title}'s order wasn't allowed in that season" }
+    }
+  }
+
+  orders
 }
 
 // Returns none unless the line is just as the game would write it.

@@ -1,5 +1,7 @@
 // The ground, and how works and floods change it. Nothing here knows who owns a field or who gave
 // an order, so erosion can't favor either estate.
+part proofs/turns
+
 import ./grid { Field, field_count }
 import ./river { Bank, Movement, River, Stretch }
 
@@ -174,10 +176,11 @@ pub fn Terrain.strikes(self, flood: Flood) -> List<Strike> {
 }
 
 // The flood wears all of the banks at once. Then the fields that are worn through take their turns
-// to give way, necks first. A field is spared if the water that struck it has already moved, and so
-// is a neck that's no longer one.
+// to give way, necks first, and each one moves the river.
 pub fn Terrain.flooded(self, flood: Flood) -> Aftermath {
-  spec struck = @strikes(flood)
+  // These are the claims' own terms, which the three steps at the end never use.
+  spec claimed_strikes = @strikes(flood)
+  spec claimed_turns = @turns_due(claimed_strikes)
 
   // Whatever shape the river has got into, a flood can't stop the game.
   claim never panics
@@ -185,13 +188,13 @@ pub fn Terrain.flooded(self, flood: Flood) -> Aftermath {
   // A field that stands takes the wear of every stretch that strikes it, and nothing else changes.
   claim every field: Field {
     if not result.shifts.any(shift => shift.field == field) {
-      result.terrain.ground(field).is_worn_from(@ground(field), total_wear(struck, field))
+      result.terrain.ground(field).is_worn_from(@ground(field), total_wear(claimed_strikes, field))
     }
   }
 
   // A field gives way only if it's worn through. It does so once, and becomes bare silt.
   claim every shift in result.shifts {
-    @is_worn_through(shift.field, struck)
+    @is_worn_through(shift.field, claimed_strikes)
       and result.terrain.ground(shift.field)
         == Ground { soil: :silt, is_wooded: false, strength: 14, earthwork: none }
   }
@@ -207,17 +210,14 @@ pub fn Terrain.flooded(self, flood: Flood) -> Aftermath {
 
   // Each shift comes of a strike.
   claim every shift in result.shifts {
-    any strike in struck { shift.comes_of(strike) }
+    any strike in claimed_strikes { shift.comes_of(strike) }
   }
 
   // The necks go first and then the other fields, each in the order of their strikes.
-  spec breaching = struck.filter(strike => @is_worn_through(strike.field, struck))
-  spec in_turn = breaching.filter(strike => @river.has_neck_at(strike.field))
-    + breaching.filter(strike => not @river.has_neck_at(strike.field))
-  claim are_in_order(result.shifts, in_turn)
+  claim are_in_order(result.shifts, claimed_turns)
 
   // The field whose turn is first always goes. Without one, the river stays put.
-  claim if in_turn.first() is some(first) {
+  claim if claimed_turns.first() is some(first) {
     result.shifts.size > 0 and result.shifts[0].comes_of(first)
   } else {
     result.shifts.is_empty() and result.terrain.river == @river
@@ -233,80 +233,100 @@ pub fn Terrain.flooded(self, flood: Flood) -> Aftermath {
   claim result.terrain.river == moved_by(@river, result.shifts)
 
   strikes = @strikes(flood)
-  var terrain = self, shifts = List<Shift>()
+  var terrain = self
+  terrain.wear_banks(strikes)
+  turns = terrain.order_turns(strikes)
+  proof the_turns_are_those_due(self, terrain, strikes)
+  prove every strike in turns.on_necks + turns.others { strikes.has(strike) }
+  shifts = terrain.move_river(turns)
+  Aftermath { terrain, shifts }
+}
+
+fn Terrain.wear_banks(edit self, strikes: [Strike]) {
+  proved require every strike in strikes { strike.wear > 0 }
+
+  spec before = old self
+  claim @is_worn_by(strikes, before)
+
   for at, strike in strikes {
     invariant every field: Field {
-      terrain.ground(field).is_worn_from(@ground(field), total_wear(strikes[..at], field))
+      @ground(field).is_worn_from(before.ground(field), total_wear(strikes[..at], field))
     }
 
-    edit ground = terrain.grounds[strike.field.index()]
+    edit ground = @grounds[strike.field.index()]
     ground.strength = max(ground.strength - strike.wear, 0)
   }
+}
 
-  spec worn = terrain
-  breaches = strikes.filter(strike => terrain.ground(strike.field).strength == 0)
+// The strikes on fields that are worn through. Each list runs from source to mouth.
+data Turns { on_necks: List<Strike>, others: List<Strike> }
+
+fn Terrain.order_turns(self, strikes: [Strike]) -> Turns {
+  var breaches = strikes.filter(strike => @ground(strike.field).strength == 0)
   on_necks = breaches.filter(strike => @river.has_neck_at(strike.field))
-  turns = on_necks + breaches.filter(strike => not on_necks.has(strike))
+  breaches.retain(strike => not on_necks.has(strike))
+  Turns { on_necks, others: breaches }
+}
 
-  // These are the turns that the claims name, since a field is worn through when it has 0 left.
-  proof filter_same(
-    strikes,
-    strike => terrain.ground(strike.field).strength == 0,
-    strike => @is_worn_through(strike.field, struck),
-  )
-  prove every strike in breaches { on_necks.has(strike) == @river.has_neck_at(strike.field) }
-  proof filter_same(
-    breaches,
-    strike => not on_necks.has(strike),
-    strike => not @river.has_neck_at(strike.field),
-  )
-  prove breaches == breaching and turns == in_turn
-  prove every strike in turns {
-    strikes.has(strike) and worn.ground(strike.field).strength == 0
+// Each field gives way in its turn, necks first. It's spared if the water that struck it has
+// already moved, and so is a neck that's no longer one.
+fn Terrain.move_river(edit self, turns: Turns) -> List<Shift> {
+  proved require @is_ready_for(turns)
+
+  // These only pass on to `flooded` what its own claims need.
+  spec before = old self
+  spec due = turns.on_necks + turns.others
+  claim every shift in result {
+    (any strike in due { shift.comes_of(strike) })
+      and if before.river.has_neck_at(shift.field) { shift.movement == :cutoff }
   }
 
-  for at, strike in turns {
-    // The shifts so far come of the turns so far.
-    invariant are_in_order(shifts, turns[..at])
+  claim every field: Field {
+    result.any(shift => shift.field == field) or @ground(field) == before.ground(field)
+  }
 
-    // So each comes of a strike, on a field that's worn through.
+  claim are_in_order(result, due) and @river == moved_by(before.river, result)
+  claim if due.first() is some(first) {
+    result.size > 0 and result[0].comes_of(first)
+  } else {
+    result.is_empty() and @river == before.river
+  }
+
+  var shifts = List<Shift>()
+  for at, strike in turns.on_necks + turns.others {
+    // The shifts so far come of the turns so far.
+    invariant are_in_order(shifts, due[..at])
     invariant every shift in shifts {
-      @is_worn_through(shift.field, strikes)
-        and terrain.ground(shift.field) == Ground.new(:silt)
-        and any other in strikes { shift.comes_of(other) }
+      @ground(shift.field) == Ground.new(:silt) and any other in due { shift.comes_of(other) }
     }
 
     invariant every field: Field {
-      shifts.any(shift => shift.field == field) or terrain.ground(field) == worn.ground(field)
+      shifts.any(shift => shift.field == field) or @ground(field) == before.ground(field)
     }
 
     invariant shifts.is_empty() == (at == 0)
-    invariant terrain.river == moved_by(@river, shifts)
-    invariant if shifts.first() is some(shift) { shift.comes_of(turns[0]) }
+    invariant @river == moved_by(before.river, shifts)
+    invariant if shifts.first() is some(shift) { shift.comes_of(due[0]) }
 
     // Nothing can spare the first field, since nothing has moved yet.
-    prove @river.flows_along(strike.stretch)
     prove if at == 0 {
-      terrain.river == @river and terrain.ground(strike.field).strength == 0
+      @river == before.river and @ground(strike.field).strength == 0
     }
 
-    prove if at == 0 { terrain.river.flows_along(strike.stretch) }
+    prove if at == 0 { @river.flows_along(strike.stretch) }
 
     field = strike.field
-    if terrain.ground(field).strength > 0 or not terrain.river.flows_along(strike.stretch) {
-      continue
-    }
-
-    prove on_necks.has(strike) == @river.has_neck_at(field)
-    if on_necks.has(strike) and not terrain.river.has_neck_at(field) { continue }
+    has_given_way = @ground(field).strength > 0
+    if has_given_way or not @river.flows_along(strike.stretch) { continue }
+    if at < turns.on_necks.size and not @river.has_neck_at(field) { continue }
 
     // allow(slow-guard): only a few fields give way in a flood.
-    movement = terrain.river.break_through(field)
-    terrain.grounds[field.index()] = Ground.new(:silt)
+    movement = @river.break_through(field)
+    @grounds[field.index()] = Ground.new(:silt)
     shifts.push(Shift { movement, field, facing: strike.facing })
   }
 
-  Aftermath { terrain, shifts }
+  shifts
 }
 
 // The most that a stretch can swing so far, if it's this many downstream of the next one to be
@@ -331,8 +351,33 @@ spec fn Ground.is_worn_from(self, before: Ground, wear: Int) -> Bool {
   @strength == max(before.strength - wear, 0) and self == Ground { ..before, strength: @strength }
 }
 
+spec fn Terrain.is_worn_by(self, strikes: [Strike], before: Terrain) -> Bool {
+  @river == before.river and every field: Field {
+    @ground(field).is_worn_from(before.ground(field), total_wear(strikes, field))
+  }
+}
+
 pub spec fn Terrain.is_worn_through(self, field: Field, strikes: [Strike]) -> Bool {
   total_wear(strikes, field) >= @ground(field).strength
+}
+
+// The strikes that wear a field through, with those on necks first. Keep this apart from
+// order_turns, or one slip would change both.
+spec fn Terrain.turns_due(self, strikes: [Strike]) -> [Strike] {
+  wearing_through = strikes.filter(strike => @is_worn_through(strike.field, strikes))
+  wearing_through.filter(strike => @river.has_neck_at(strike.field))
+    + wearing_through.filter(strike => not @river.has_neck_at(strike.field))
+}
+
+// Whether each turn is a strike of this river on a field with nothing left, and in the right list.
+spec fn Terrain.is_ready_for(self, turns: Turns) -> Bool {
+  every at, strike in turns.on_necks + turns.others {
+    @river.flows_along(strike.stretch)
+      and strike.is_across_the_water()
+      and not strike.field.is_rim()
+      and @ground(strike.field).strength == 0
+      and @river.has_neck_at(strike.field) == (at < turns.on_necks.size)
+  }
 }
 
 spec fn Shift.comes_of(self, strike: Strike) -> Bool {
