@@ -277,7 +277,8 @@ fn Terrain.move_river(edit self, turns: Turns) -> List<Shift> {
   spec before = old self
   spec due = turns.on_necks + turns.others
   claim every shift in result {
-    (any strike in due { shift.comes_of(strike) })
+    @ground(shift.field) == Ground.new(:silt)
+      and (any strike in due { shift.comes_of(strike) })
       and if before.river.has_neck_at(shift.field) { shift.movement == :cutoff }
   }
 
