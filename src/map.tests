@@ -5,14 +5,17 @@ import ./samples { bare_terrain, field_named, game_on, order_to, oxbow }
 import ./survey
 import ./whole_games { random_orders }
 
-// Returns the character that a drawn map has for the field's gain or loss.
-pub fn mark_on(lines: [Text], field: Field) -> Char {
-  lines[1 + 2 * field.row].char_list().get(6 + 4 * field.column) else ' '
+// Returns the character of a drawn map that's this far east and south of the field's middle. A map
+// has no spaces at the end of a line.
+fn symbol_at(lines: [Text], field: Field, east: Int = 0, south: Int = 0) -> Char {
+  lines[1 + 2 * field.row + south].char_list().get(5 + 4 * field.column + east) else ' '
 }
 
-// Returns the field's characters on a drawn map, which has no spaces at the end of a line.
+// Returns the character for the field's gain or loss.
+pub fn mark_on(lines: [Text], field: Field) -> Char { symbol_at(lines, field, east: 1) }
+
 pub fn symbols_on(lines: [Text], field: Field) -> List<Char> {
-  copy lines[1 + 2 * field.row].char_list()[4 + 4 * field.column..].first_items(3)
+  [-1, 0, 1].map(east => symbol_at(lines, field, east))
 }
 
 test "a cutoff leaves the old border on the map" {
@@ -69,11 +72,6 @@ test "the map marks each gain and loss, for either estate, and nothing else" {
   }
 }
 
-// Counts from the west edge of the first row of fields.
-fn symbol_at(lines: [Text], across: Int, down: Int) -> Char {
-  lines[1 + down].char_list().get(3 + across) else ' '
-}
-
 fn side_kind(symbol: Char) -> Str {
   match symbol {
     '═' | '║' => "river"
@@ -97,18 +95,17 @@ test "the river, the border, the trees and the works can be read back from the m
   while not game.is_over() { _ = game.play_season(random_orders(game, edit rng)) }
   lines = draw(game, Marks { viewer: :south, earlier: [] })
   for field in all_fields {
-    (across, down) = (4 * field.column + 2, 2 * field.row)
     ground = game.terrain.ground(field)
-    expect (symbol_at(lines, across - 1, down) == '♣') == ground.is_wooded
-    expect (symbol_at(lines, across, down) == '#') == (ground.earthwork == :wall)
-    expect (symbol_at(lines, across, down) == 'u') == (ground.earthwork == :ditch)
-    expect (symbol_at(lines, across + 1, down) == '░') == (game.deeds.owner(field) == :south)
+    expect (symbol_at(lines, field, east: -1) == '♣') == ground.is_wooded
+    expect (symbol_at(lines, field) == '#') == (ground.earthwork == :wall)
+    expect (symbol_at(lines, field) == 'u') == (ground.earthwork == :ditch)
+    expect (symbol_at(lines, field, east: 1) == '░') == (game.deeds.owner(field) == :south)
     if Field.at(field.column + 1, field.row) is some(east) {
-      expect side_kind(symbol_at(lines, across + 2, down)) == side_between(game, field, east)
+      expect side_kind(symbol_at(lines, field, east: 2)) == side_between(game, field, east)
     }
 
     if Field.at(field.column, field.row + 1) is some(south) {
-      expect side_kind(symbol_at(lines, across, down + 1)) == side_between(game, field, south)
+      expect side_kind(symbol_at(lines, field, south: 1)) == side_between(game, field, south)
     }
   }
 }
