@@ -1,9 +1,8 @@
-import random
 import ./game { Orders }
 import ./grid { all_fields }
+import ./random_games { finished_random_game, random_seasons }
 import ./samples { bare_terrain, field_named, game_on, order_to, oxbow }
 import ./survey
-import ./whole_games { random_orders }
 
 // Returns the character of a drawn map that's this far east and south of the field's middle. A map
 // has no spaces at the end of a line.
@@ -56,10 +55,8 @@ test "a cutoff leaves the old border on the map" {
 test "the map marks each gain and loss, for either estate, and nothing else" {
   seed = each(0..10)
   viewer = each(Estate.all)
-  var game = survey.new_game(seed), rng = random.new(seed)
-  while not game.is_over() {
-    earlier = game.deeds
-    _ = game.play_season(random_orders(game, edit rng))
+  for played in random_seasons(seed) {
+    (earlier, game) = (played.before.deeds, played.after)
     lines = draw(game, Marks { viewer, earlier: [earlier], threatened: all_fields })
     for field in all_fields {
       expect mark_on(lines, field)
@@ -90,9 +87,7 @@ fn side_between(game: Game, a: Field, b: Field) -> Str {
 }
 
 test "the river, the border, the trees and the works can be read back from the map" {
-  seed = each(0..20)
-  var game = survey.new_game(seed), rng = random.new(seed)
-  while not game.is_over() { _ = game.play_season(random_orders(game, edit rng)) }
+  game = finished_random_game(each(0..20))
   lines = draw(game, Marks { viewer: :south, earlier: [] })
   for field in all_fields {
     ground = game.terrain.ground(field)

@@ -1,8 +1,6 @@
-import random
+import ./random_games { PlayedSeason, finished_random_game, random_seasons }
 import ./samples { bare_terrain, field_named, game_on, order_to, oxbow, straight }
-import ./survey
 import ./terrain { Flood }
-import ./whole_games { random_orders }
 
 fn tell(edit game: Game, orders: Orders) -> List<Text> {
   before = game
@@ -52,17 +50,15 @@ fn said_to_have_crept(story: [Text]) -> List<Field> {
 test "every field that changes hands either crosses the river or is said to have crept first" {
   var named_count = 0
   for seed in 0..300 {
-    var game = survey.new_game(seed), rng = random.new(seed)
-    while not game.is_over() {
-      before = game
-      shifts = game.play_season(random_orders(game, edit rng))
-      named = said_to_have_crept(flood(before, shifts, game))
+    for played in random_seasons(seed) {
+      PlayedSeason { before, shifts, after, .. } = played
+      named = said_to_have_crept(flood(before, shifts, after))
       expect named.map(field => (field.row, field.column)).is_sorted()
       for field in all_fields {
-        if game.deeds.owner(field) == before.deeds.owner(field) {
+        if after.deeds.owner(field) == before.deeds.owner(field) {
           expect not named.has(field)
         } else {
-          has_crossed = game.terrain.river.bank_of(field) != before.terrain.river.bank_of(field)
+          has_crossed = after.terrain.river.bank_of(field) != before.terrain.river.bank_of(field)
           expect named.has(field) != has_crossed
         }
       }
@@ -119,9 +115,7 @@ test "the estate with more fields wins" {
 }
 
 test "the verdict goes by the count of fields, stranded or not" {
-  seed = each(0..20)
-  var game = survey.new_game(seed), rng = random.new(seed)
-  while not game.is_over() { _ = game.play_season(random_orders(game, edit rng)) }
+  game = finished_random_game(each(0..20))
   north = all_fields.count(field => game.deeds.owner(field) == :north)
   expect verdict(game).ends_with(match north {
     0..=89 => "South wins by {180 - north} fields to {north}."
