@@ -1,5 +1,5 @@
 import ./samples {
-  bare_terrain, bend, field_named, game_on, game_with_h3_lost_in, order_to, straight,
+  bare_terrain, bend, game_on, game_with_h3_lost_in, ground_at, order_to, straight,
 }
 import ./survey
 
@@ -40,7 +40,7 @@ test "it waits when no work would help" {
 
 test "it saves a field from a flood that's three seasons off, if it looks that far" {
   var terrain = bare_terrain(bend, :clay)
-  terrain.grounds[field_named("H3").index()].strength = 9
+  ground_at(edit terrain, "H3").strength = 9
   game = game_on(terrain)
   expect choose(game, :north, 2) is none
   expect choose(game, :north, 3) == order_to(:reinforce, "H3")
@@ -61,7 +61,7 @@ test "it would rather gain a field sooner, until the end of the game is in view"
 test "of equally good orders, it takes the one nearest its own rim, and then furthest west" {
   var terrain = bare_terrain(straight)
   for name in ["B3", "F2", "H2", "B8", "F9", "H9"] {
-    terrain.grounds[field_named(name).index()].is_wooded = true
+    ground_at(edit terrain, name).is_wooded = true
   }
 
   var game = game_on(terrain)
@@ -76,7 +76,7 @@ test "of equally good orders, it takes the one nearest its own rim, and then fur
 
 test "it gathers timber until the last season, when it's too late to use any" {
   var terrain = bare_terrain(straight)
-  terrain.grounds[field_named("D8").index()].is_wooded = true
+  ground_at(edit terrain, "D8").is_wooded = true
   var game = game_on(terrain)
   _ = game.play_season(Orders { south: order_to(:reinforce, "C6") })
   while game.seasons_left() > 1 {

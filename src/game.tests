@@ -1,8 +1,8 @@
-import ./samples { bare_terrain, bend, field_named, game_on, order_to, oxbow, straight }
+import ./samples { bare_terrain, bend, field_named, game_on, ground_at, order_to, oxbow, straight }
 
 fn wooded_at(name: Str) -> Game {
   var terrain = bare_terrain(straight)
-  terrain.grounds[field_named(name).index()].is_wooded = true
+  ground_at(edit terrain, name).is_wooded = true
   game_on(terrain)
 }
 

@@ -1,7 +1,7 @@
 import ./game { Orders }
 import ./grid { all_fields }
 import ./random_games { finished_random_game, random_seasons }
-import ./samples { bare_terrain, field_named, game_on, order_to, oxbow }
+import ./samples { bare_terrain, field_named, game_on, ground_at, order_to, oxbow }
 import ./survey
 
 // Returns the character of a drawn map that's this far east and south of the field's middle. A map
@@ -19,8 +19,8 @@ pub fn symbols_on(lines: [Text], field: Field) -> List<Char> {
 
 test "a cutoff leaves the old border on the map" {
   var terrain = bare_terrain(oxbow, :clay)
-  terrain.grounds[field_named("C3").index()] = Ground.new(:sand, is_wooded: true)
-  terrain.grounds[field_named("C8").index()] = Ground.new(:loam, is_wooded: true)
+  ground_at(edit terrain, "C3") = Ground.new(:sand, is_wooded: true)
+  ground_at(edit terrain, "C8") = Ground.new(:loam, is_wooded: true)
   var game = game_on(terrain)
   earlier = [game.deeds]
   _ = game.play_season(Orders { north: order_to(:dig, "L5"), south: order_to(:dig, "G5") })

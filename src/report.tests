@@ -1,5 +1,5 @@
 import ./random_games { PlayedSeason, finished_random_game, random_seasons }
-import ./samples { bare_terrain, field_named, game_on, order_to, oxbow, straight }
+import ./samples { bare_terrain, field_named, game_on, ground_at, order_to, oxbow, straight }
 import ./terrain { Flood }
 
 fn tell(edit game: Game, orders: Orders) -> List<Text> {
@@ -126,7 +126,7 @@ test "the verdict goes by the count of fields, stranded or not" {
 
 test "a field's details" {
   var terrain = bare_terrain(oxbow, :clay)
-  terrain.grounds[field_named("M5").index()].is_wooded = true
+  ground_at(edit terrain, "M5").is_wooded = true
   var game = game_on(terrain)
   _ = game.play_season(Orders { north: order_to(:reinforce, "M5"), south: order_to(:dig, "G5") })
   expect ["A1", "M5", "G5"].map(name => field_details(game, field_named(name))) == [

@@ -23,6 +23,10 @@ pub fn bare_terrain(letters: Str, soil: Soil = :loam) -> Terrain {
   Terrain { river: river_along(letters), grounds: [Ground.new(soil); field_count] }
 }
 
+pub fn ground_at(terrain: Terrain, name: Str) -> edit Ground {
+  terrain.grounds[field_named(name).index()]
+}
+
 pub fn game_on(take terrain: Terrain, flood: Flood = :low) -> Game {
   Game.new(terrain, [flood; season_count])
 }
@@ -39,6 +43,6 @@ pub const oxbow = "EEEEEENWNNEEESSWSEEEEEEEEEEE"
 pub fn game_with_h3_lost_in(season: Size) -> Game {
   var terrain = bare_terrain(bend)
   for edit ground in terrain.grounds { ground.strength = 1000 }
-  terrain.grounds[field_named("H3").index()].strength = 3 * season
+  ground_at(edit terrain, "H3").strength = 3 * season
   game_on(terrain)
 }

@@ -2,7 +2,9 @@ import ./chronicle { chronicle_of }
 import ./game { season_count, timber_from }
 import ./grid { Field, all_fields }
 import ./map { mark_on, symbols_on }
-import ./samples { bare_terrain, field_named, game_on, game_with_h3_lost_in, oxbow, straight }
+import ./samples {
+  bare_terrain, field_named, game_on, game_with_h3_lost_in, ground_at, oxbow, straight,
+}
 import ./saved_game { BadLine }
 import ./survey
 import ./terrain { Flood, Soil, Work, ditch_strength, wall_strength }
@@ -241,7 +243,7 @@ test "a field is marked ! just before the flood that takes it" {
 
 test "a neck that's about to go is marked !, and a bank that it will spare isn't" {
   var terrain = bare_terrain(oxbow)
-  for name in ["G5", "G2"] { terrain.grounds[field_named(name).index()].strength = 1 }
+  for name in ["G5", "G2"] { ground_at(edit terrain, name).strength = 1 }
   session = Session.new(game_on(terrain), each(Estate.all), 1)
   expect fields_marked('!', session.opening()[2..]) == ["G5"]
 }

@@ -1,10 +1,8 @@
-import ./samples { bare_terrain, bend, field_named, order_to, oxbow, straight }
+import ./samples { bare_terrain, bend, field_named, ground_at, order_to, oxbow, straight }
 
 fn Terrain.wear_on(self, name: Str, flood: Flood = :low) -> Int {
   @strikes(flood).filter(strike => strike.field == field_named(name)).sum(strike => strike.wear)
 }
-
-fn Terrain.named(self, name: Str) -> edit Ground { @grounds[field_named(name).index()] }
 
 fn floods_until_a_shift(take terrain: Terrain) -> Int {
   for count in 1..100 {
@@ -31,7 +29,7 @@ test "a bend wears its outer bank, and harder in a larger flood" {
 
 test "trees on either bank halve the wear, rounding up" {
   var terrain = bare_terrain(bend)
-  terrain.named(each("H3", "H4")).is_wooded = true
+  ground_at(edit terrain, each("H3", "H4")).is_wooded = true
   expect terrain.wear_on("H3", :high) == 3
   expect terrain.wear_on("H3", :low) == 2
   expect terrain.wear_on("I3", :high) == 6
@@ -43,7 +41,7 @@ test "softer ground gives way sooner" {
 
 test "a field that creeps is laid down as silt on the other bank" {
   var terrain = bare_terrain(bend)
-  terrain.named("H3") = Ground { soil: :clay, is_wooded: true, strength: 2 }
+  ground_at(edit terrain, "H3") = Ground { soil: :clay, is_wooded: true, strength: 2 }
   aftermath = terrain.flooded(:low)
   field = field_named("H3")
   expect aftermath.shifts == [Shift { movement: :creep, field, facing: field_named("H4") }]
@@ -58,20 +56,20 @@ test "a field that two stretches strike takes the wear of both" {
     == [2, 2]
   expect terrain.flooded(:low).terrain.ground(neck).strength == 26 - 4
 
-  terrain.named("G5").strength = 4
+  ground_at(edit terrain, "G5").strength = 4
   expect terrain.flooded(:low).shifts.map(shift => shift.field) == [neck]
 }
 
 test "necks give way first, and then the other fields from source to mouth" {
   var terrain = bare_terrain(oxbow)
-  for name in ["I6", "G5", "E6"] { terrain.named(name).strength = 1 }
+  for name in ["I6", "G5", "E6"] { ground_at(edit terrain, name).strength = 1 }
   expect terrain.flooded(:low).shifts.map(shift => "{shift.field} faced {shift.facing}")
     == ["G5 faced F5", "E6 faced E5", "I6 faced I5"]
 }
 
 test "a cutoff spares the banks of the loop that it drains" {
   var terrain = bare_terrain(oxbow)
-  for name in ["G5", "G2"] { terrain.named(name).strength = 1 }
+  for name in ["G5", "G2"] { ground_at(edit terrain, name).strength = 1 }
   expect terrain.wear_on("G2") > 0
   aftermath = terrain.flooded(:low)
   expect aftermath.shifts.map(shift => (shift.movement, "{shift.field}")) == [(:cutoff, "G5")]
@@ -106,7 +104,7 @@ test "a wall doesn't heal wear" {
 
 test "a ditch leaves a strength of 1, even in a field that had none" {
   var terrain = bare_terrain(straight)
-  terrain.named("F5").strength = each(0, 1, 26)
+  ground_at(edit terrain, "F5").strength = each(0, 1, 26)
   expect terrain.worked(order_to(:dig, "F5")).ground(field_named("F5")).strength == 1
 }
 
@@ -117,7 +115,7 @@ test "a wall that the current doesn't strike throws nothing" {
 
 test "clearing trees lets the current run at full force" {
   var terrain = bare_terrain(bend)
-  terrain.named("H4").is_wooded = true
+  ground_at(edit terrain, "H4").is_wooded = true
   expect terrain.worked(order_to(:clear, "H4")) == bare_terrain(bend)
 }
 
@@ -151,7 +149,7 @@ fn Aftermath.moves(self) -> List<Text> { @shifts.map(shift => "{shift.movement} 
 
 test "a neck is spared if an earlier cutoff has taken the water that struck it" {
   var terrain = dug_at("ENNESSSENEEESESESENNEEESENENEEEE", ["C5"])
-  terrain.named("B6") = Ground { soil: :sand, is_wooded: true, strength: 1 }
+  ground_at(edit terrain, "B6") = Ground { soil: :sand, is_wooded: true, strength: 1 }
   aftermath = terrain.flooded(:low)
   neck = field_named("B6")
   expect terrain.river.has_neck_at(neck) and aftermath.terrain.river.has_neck_at(neck)
@@ -161,7 +159,7 @@ test "a neck is spared if an earlier cutoff has taken the water that struck it" 
 
 test "a neck still breaks if an earlier cutoff has taken only some of the water that struck it" {
   var terrain = dug_at("EEEEESENEEEEESEEEENNNESSSSENNE", ["Q6"])
-  terrain.named("P6").strength = 1
+  ground_at(edit terrain, "P6").strength = 1
   aftermath = terrain.flooded(:low)
   strikes = terrain.strikes(:low).filter(strike => strike.field == field_named("Q6"))
   expect aftermath.moves() == ["cutoff at P6", "cutoff at Q6"]
