@@ -5,6 +5,7 @@ import server/scenarios {
 }
 import sim
 import tasks
+import ./session { seeded_session }
 
 fn with_tool(scene: fn()) { scenarios.run(main, autostart: false, scene) }
 
@@ -49,7 +50,7 @@ test "a watched game needs no input, and is the same game from either bank" with
 }
 
 fn watched(seed: Int, estate: Estate, foresight: Foresight) -> Text {
-  var session = Session.start(Header { seed, player: estate, foresight })
+  var session = seeded_session(seed, estate, foresight)
   lines = session.watch().join("\n")
   "THE RIVER IS THE BORDER (valley {seed})\n{lines}\n"
 }

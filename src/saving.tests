@@ -6,12 +6,8 @@ import ./game { SeasonsPlayed }
 
 with Fs, Disk, FileInfo, FileControl = FakeDisk.new()
 
-fn unsaved_game() -> Session {
-  Session.start(Header { seed: 194, player: :south, foresight: 4 })
-}
-
 fn game_saved_as(name: Str) -> Session {
-  var game = unsaved_game()
+  var game = seeded_session(194)
   expect game.respond("save {name}") == ["Saved to {name}."]
   game
 }
@@ -75,7 +71,7 @@ test "every failed write is told once, in the last three lines of an answer that
   moves: [Move; 12],
 ) {
   set_time_limit(120s)
-  var game = game_with_its_folder_away(), unsaved = unsaved_game()
+  var game = game_with_its_folder_away(), unsaved = seeded_session(194)
   warning = "Couldn't save to keep/a.txt: no such file or folder."
   for move in List.filled(seasons, Move.wait) + moves {
     (answer, usual) = (game.respond(move.line()), unsaved.respond(move.line()))
@@ -111,7 +107,7 @@ test "one quit leaves once a write has succeeded, under any name" {
 }
 
 test "one quit leaves if the only write that failed wasn't to the game's own file" {
-  var game = if each(true, false) { game_saved_as("a.txt") } else { unsaved_game() }
+  var game = if each(true, false) { game_saved_as("a.txt") } else { seeded_session(194) }
   _ = game.respond("wait")
   expect game.respond("save missing/a.txt")
     == ["Couldn't save to missing/a.txt: no such file or folder."]

@@ -9,13 +9,25 @@ import ./saved_game { BadLine }
 import ./survey
 import ./terrain { Flood, Soil, Work, ditch_strength, wall_strength }
 
-// A session in any valley, even one that no seed gives. Its seed is wrong, so don't save it.
-fn Session.new(take game: Game, player: Estate, foresight: Foresight) -> Session {
+// The session that the program would start, once the player has waited for some seasons.
+pub fn seeded_session(
+  seed: Int,
+  player: Estate = :south,
+  foresight: Foresight = 4,
+  waits: Size = 0,
+) -> Session {
+  var session = Session.start(Header { seed, player, foresight })
+  for _ in 0..waits { _ = session.respond("wait") }
+  session
+}
+
+// A session in a valley that no seed gives. Its seed is wrong, so don't save it.
+pub fn handmade_session(take game: Game, player: Estate, foresight: Foresight) -> Session {
   Session { chronicle: chronicle_of(game), player, foresight, style: :plain }
 }
 
-fn on_straight_river(player: Estate = :south) -> Session {
-  Session.new(game_on(bare_terrain(straight)), player, 2)
+pub fn on_straight_river(player: Estate = :south, foresight: Foresight = 2) -> Session {
+  handmade_session(game_on(bare_terrain(straight)), player, foresight)
 }
 
 test "an order ends the season, for either estate" {
@@ -37,10 +49,10 @@ test "a refused order or a mistake costs nothing" {
 }
 
 test "the computer's order is the same whatever the player orders" {
-  game = survey.new_game(each(0..3))
+  start = seeded_session(each(0..3), :south, 2)
   var replies = Set<Text>()
-  for order in game.allowed_orders(:south) {
-    var session = Session.new(game, :south, 2)
+  for order in start.game().allowed_orders(:south) {
+    var session = copy start
     replies.add(session.play_season(order)[0].cut('.').0)
   }
 
@@ -50,11 +62,11 @@ test "the computer's order is the same whatever the player orders" {
 test "the computer looks as far ahead as it was told to" {
   foresight = each(1..=16)
   for (season, does_wait) in [(foresight, false), (foresight + 1, true)] {
-    var session = Session.new(game_with_h3_lost_in(season), :south, foresight)
+    var session = handmade_session(game_with_h3_lost_in(season), :south, foresight)
     expect session.respond("wait").has("North waited. South waited.") == does_wait
 
     // When it plays both estates, that goes for the player's too.
-    var watched = Session.new(game_with_h3_lost_in(season), :north, foresight)
+    var watched = handmade_session(game_with_h3_lost_in(season), :north, foresight)
     _ = watched.watch()
     expect (watched.chronicle.past[0].story[0] == "North waited. South waited.") == does_wait
   }
@@ -67,7 +79,7 @@ fn floods_listed(lines: [Text]) -> Size {
 
 test "the prompt lists six floods, or the foresight if that's more, or all that are left" {
   foresight = each(1..=16)
-  var session = Session.new(game_on(bare_terrain(straight)), :south, foresight)
+  var session = on_straight_river(:south, foresight)
   var lines = session.opening()
   for left in reverse 1..=16 {
     count = min(max(6, foresight), left)
@@ -79,15 +91,15 @@ test "the prompt lists six floods, or the foresight if that's more, or all that 
 
 test "the computer's order is the same whatever the floods that the prompt doesn't show" {
   (player, foresight) = (each(Estate.all), each(1, 6, 7, 12, 16))
-  start = survey.new_game(each(0..4))
-  seasons = each(0, 3)
-  var session = Session.new(start, player, foresight), almanac = copy start.almanac
-  for _ in 0..seasons { _ = session.respond("wait") }
+  (seed, seasons) = (each(0..4), each(0, 3))
+  start = survey.new_game(seed)
+  var session = seeded_session(seed, player, foresight, waits: seasons)
+  var almanac = copy start.almanac
   for edit flood in almanac[seasons + floods_listed(session.respond("map"))..] {
     flood = if flood == :great { :low } else { :great }
   }
 
-  var other = Session.new(Game.new(start.terrain, almanac), player, foresight)
+  var other = handmade_session(Game.new(start.terrain, almanac), player, foresight)
   for _ in 0..=seasons { _ = other.respond("wait") }
   _ = session.respond("wait")
   expect other.respond("history") == session.respond("history")
@@ -119,7 +131,7 @@ test "a forecast shows what an order would do, and changes nothing" {
 }
 
 test "every hint can be followed, and there's no advice after the end" {
-  var session = Session.new(survey.new_game(5), each(Estate.all), 1)
+  var session = seeded_session(5, each(Estate.all), 1)
   for season in 1..=16 {
     hint = session.respond("hint")[0]
     _ = session.respond(hint.trim_prefix("In your place, the computer would ").trim_suffix("."))
@@ -131,17 +143,17 @@ test "every hint can be followed, and there's no advice after the end" {
 
 test "hints and forecasts look four floods ahead, whatever the computer's foresight" {
   foresight = each(1, 16)
-  var near = Session.new(game_with_h3_lost_in(4), :north, foresight)
+  var near = handmade_session(game_with_h3_lost_in(4), :north, foresight)
   expect near.respond("hint") == ["In your place, the computer would reinforce H3."]
   expect near.respond("forecast").has("  South gains H3.")
 
-  var far = Session.new(game_with_h3_lost_in(5), :north, foresight)
+  var far = handmade_session(game_with_h3_lost_in(5), :north, foresight)
   expect far.respond("hint") == ["In your place, the computer would wait."]
   expect not far.respond("forecast").has("  South gains H3.")
 }
 
 test "commands that take no time describe the game as it stands, and change nothing" {
-  var session = Session.new(game_with_h3_lost_in(3), :north, 1)
+  var session = handmade_session(game_with_h3_lost_in(3), :north, 1)
   _ = session.respond("wait")
   before = session
   expect session.respond("look H3") == ["H3 is North's: loam, with a strength of 6."]
@@ -176,7 +188,7 @@ fn expect_marks(lines: [Text], player: Estate, games: [Game]) {
 
 test "every gain and loss is on that season's map, both then and later" {
   player = each(Estate.all)
-  var session = Session.new(survey.new_game(each(0..3)), player, 2)
+  var session = seeded_session(each(0..3), player, 2)
   var games: List<Game> = [session.game()]
   for season in 1..=16 {
     lines = session.respond("wait")
@@ -193,7 +205,7 @@ test "every gain and loss is on that season's map, both then and later" {
 
 test "a forecast marks the gains and losses from now on, in every season" {
   player = each(Estate.all)
-  var session = Session.new(survey.new_game(each(0..3)), player, 1)
+  var session = seeded_session(each(0..3), player, 1)
   for season in 1..=16 {
     now = copy session.game()
     order = computer.choose(now, player, 2)
@@ -214,8 +226,7 @@ test "a forecast marks the gains and losses from now on, in every season" {
 }
 
 test "a field that's gained and then lost again is marked on a map of both floods" {
-  var session = Session.new(survey.new_game(0), :south, 4)
-  for _ in 0..3 { _ = session.respond("wait") }
+  var session = seeded_session(0, waits: 3)
   forecast = session.respond("forecast")
   for _ in 0..2 { _ = session.respond("wait") }
 
@@ -232,7 +243,7 @@ fn fields_marked(symbol: Char, map_lines: [Text]) -> List<Text> {
 }
 
 test "a field is marked ! just before the flood that takes it" {
-  var session = Session.new(game_with_h3_lost_in(2), :north, 1)
+  var session = handmade_session(game_with_h3_lost_in(2), :north, 1)
   expect fields_marked('!', session.respond("map")) == []
   expect fields_marked('!', session.respond("wait")[1..]) == ["H3"]
   expect fields_marked('!', session.respond("map")) == ["H3"]
@@ -244,13 +255,12 @@ test "a field is marked ! just before the flood that takes it" {
 test "a neck that's about to go is marked !, and a bank that it will spare isn't" {
   var terrain = bare_terrain(oxbow)
   for name in ["G5", "G2"] { ground_at(edit terrain, name).strength = 1 }
-  session = Session.new(game_on(terrain), each(Estate.all), 1)
+  session = handmade_session(game_on(terrain), each(Estate.all), 1)
   expect fields_marked('!', session.opening()[2..]) == ["G5"]
 }
 
 test "a field that was just gained is marked ! if the next flood will take it back" {
-  var session = Session.new(survey.new_game(0), :south, 4)
-  for _ in 0..4 { _ = session.respond("wait") }
+  var session = seeded_session(0, waits: 4)
   lines = session.respond("map")
   expect session.respond("wait").has("  North gains C3 G7 I7.")
   expect mark_on(lines, field_named("C3")) == '+'
@@ -258,7 +268,7 @@ test "a field that was just gained is marked ! if the next flood will take it ba
 }
 
 test "! marks each field that would give way next, and hides no trees" {
-  var session = Session.new(survey.new_game(each(0..3)), each(Estate.all), 1)
+  var session = seeded_session(each(0..3), each(Estate.all), 1)
   for season in 1..=16 {
     lines = session.respond("wait")[1..]
     now = session.game()
@@ -268,12 +278,6 @@ test "! marks each field that would give way next, and hides no trees" {
       expect symbols_on(lines, field).has('♣') == now.terrain.ground(field).is_wooded
     }
   }
-}
-
-fn after_waiting(seed: Int, seasons: Size) -> Session {
-  var session = Session.start(Header { seed, player: :south, foresight: 4 })
-  for _ in 0..seasons { _ = session.respond("wait") }
-  session
 }
 
 // Gives the order, and returns what the season's flood did, without the works or the heading.
@@ -288,7 +292,7 @@ fn Session.field_counts(self) -> (Int, Int) {
 }
 
 test "a dug neck breaks before its loop can creep" {
-  var session = after_waiting(seed: 194, seasons: 4)
+  var session = seeded_session(194, waits: 4)
   expect session.respond("forecast dig D5").has("  South keeps D4, stranded across the water.")
   expect session.flood_after("dig D5") == [
     "CUTOFF! The river breaks through at D5, and the border stays behind.",
@@ -300,7 +304,7 @@ test "a dug neck breaks before its loop can creep" {
 }
 
 test "a neck that nobody dug breaks first too, as the banks and the map foretell" {
-  var session = after_waiting(seed: 59, seasons: 7)
+  var session = seeded_session(59, waits: 7)
   rows = session.respond("banks")
   expect rows.any(row => row.starts_with("  O5 ") and row.ends_with("cutoff"))
   expect rows.any(row => row.starts_with("  O4 ") and row[row.size - 1].is_digit())
@@ -319,7 +323,7 @@ test "a neck that nobody dug breaks first too, as the banks and the map foretell
 }
 
 test "a neck is spared if an earlier cutoff has left it no longer a neck" {
-  var session = after_waiting(seed: 38, seasons: 6)
+  var session = seeded_session(38, waits: 6)
   expect session.flood_after("dig B6") == [
     "North gains M4 N7.",
     "CUTOFF! The river breaks through at B5, and the border stays behind.",
@@ -329,7 +333,7 @@ test "a neck is spared if an earlier cutoff has left it no longer a neck" {
 }
 
 test "a field that becomes a neck during a flood gives way as a cutoff" {
-  var session = after_waiting(seed: 367, seasons: 7)
+  var session = seeded_session(367, waits: 7)
   expect session.flood_after("wait") == [
     "North gains N7.",
     "South gains C4.",
@@ -341,7 +345,7 @@ test "a field that becomes a neck during a flood gives way as a cutoff" {
 }
 
 test "a field that crept before a cutoff put the river back is named, wherever that flood is told" {
-  var session = Session.start(Header { seed: 3284, player: :north, foresight: 4 })
+  var session = seeded_session(3284, :north)
   for line in ["dig M6", "clear D3"] { _ = session.respond(line) }
   story = """
       South gains C3 L4 M6.
@@ -356,7 +360,7 @@ test "a field that crept before a cutoff put the river back is named, wherever t
 }
 
 test "a forecast names such a field too, and not one that was only stranded" {
-  expect after_waiting(seed: 848, seasons: 3)
+  expect seeded_session(848, waits: 3)
     .forecast(none)
     .join("\n")
     .contains(
@@ -366,13 +370,13 @@ test "a forecast names such a field too, and not one that was only stranded" {
 }
 
 test "several such fields are named row by row" {
-  var session = after_waiting(seed: 1884, seasons: 7)
+  var session = seeded_session(1884, waits: 7)
   expect session.flood_after("wait").last()
     == "The border moved at F7 E8 C9 by creep, before the cutoff."
 }
 
 test "a creep that a cutoff leaves on its new bank needs no more telling" {
-  var session = after_waiting(seed: 13, seasons: 4)
+  var session = seeded_session(13, waits: 4)
   events = session.flood_after("wait")
   expect events.has("North gains I6.")
   expect events.has("CUTOFF! The river breaks through at J7, and the border stays behind.")
@@ -381,7 +385,7 @@ test "a creep that a cutoff leaves on its new bank needs no more telling" {
 
 test "a watched game maps every season's gains and losses" {
   player = each(Estate.all)
-  var session = Session.new(survey.new_game(3), player, 2)
+  var session = seeded_session(3, player, 2)
   lines = session.watch()
   tops = List.filled_by(lines.size, at => at).filter(at => lines[at].contains("A   B   C"))
   expect tops.size == 18
@@ -404,7 +408,7 @@ test "the history has the seasons that were played, and no others" {
 }
 
 test "the past is retold in order, each season with its own map" {
-  var session = Session.new(game_with_h3_lost_in(2), :north, 1)
+  var session = handmade_session(game_with_h3_lost_in(2), :north, 1)
   for _ in 0..2 { _ = session.respond("wait") }
   first = ["North waited. South waited.", "The low flood of season 1: the banks hold."]
   second = ["North waited. South waited.", "The low flood of season 2:", "  South gains H3."]
@@ -426,8 +430,7 @@ fn rules_told() -> Text {
 }
 
 test "the rules say what decides whether a dug neck breaks" {
-  var session = Session.start(Header { seed: 184, player: :north, foresight: 4 })
-  for _ in 0..2 { _ = session.respond("wait") }
+  var session = seeded_session(184, :north, waits: 2)
   expect session.flood_after("dig F6").last() == "South gains H4 G6."
   expect rules_told().contains(
     "A ditch gives way only if the current strikes it, and it never strikes a field that it "
@@ -456,7 +459,7 @@ test "the rules and the help give the numbers that the game uses" {
 }
 
 test "undo gives the game before each season in turn, and what map showed then" {
-  var session = Session.new(survey.new_game(each(38, 194)), each(Estate.all), 2)
+  var session = seeded_session(each(38, 194), each(Estate.all), 2)
   var earlier = List<Session>()
   while not session.game().is_over() {
     earlier.push(session)
@@ -474,7 +477,7 @@ test "undo gives the game before each season in turn, and what map showed then" 
 }
 
 test "undo takes back a cutoff, and the computer repeats its order whatever the player does" {
-  var session = after_waiting(seed: 194, seasons: 4)
+  var session = seeded_session(194, waits: 4)
   history = session.respond("history")
   expect session.respond("dig D5").has("North cleared the trees at F6. South dug a ditch at D5.")
   expect session.respond("undo")[0] == "Season 5 is taken back."
@@ -500,7 +503,7 @@ test "the verdict counts the undos that succeeded, even in a draw" {
 }
 
 test "an undo that couldn't be counted is refused" {
-  var session = Session { ..after_waiting(seed: 7, seasons: 2), undone: Int.max_value() - 1 }
+  var session = Session { ..seeded_session(7, waits: 2), undone: Int.max_value() - 1 }
   expect session.respond("undo")[0] == "Season 2 is taken back."
   before = session
   expect session.respond("undo") == ["No more undos can be counted."]
@@ -515,7 +518,7 @@ fn resumed(text: Str) -> Session {
 type Step = undo | wait | foresight(Foresight) | work(u8)
 
 test "a resumed game is the game that was left" (seed: Int, player: Estate, steps: [Step; 32]) {
-  var session = Session.start(Header { seed, player, foresight: 1 })
+  var session = seeded_session(seed, player, 1)
   for step in steps {
     allowed = session.game().allowed_orders(player)
     _ = session.respond(match step {
@@ -531,7 +534,7 @@ test "a resumed game is the game that was left" (seed: Int, player: Estate, step
 
 test "a file's order is refused exactly when the player's would be, for either estate" {
   (estate, work) = (each(Estate.all), each(Work.all))
-  before = after_waiting(seed: 194, seasons: 2)
+  before = seeded_session(194, waits: 2)
   for field in all_fields.filter(field => field.column < 4) {
     orders = Orders.only(estate, Order { work, field })
     text = saved_game.text(before.header(), before.chronicle.orders() + [orders])
@@ -544,7 +547,7 @@ test "a file's order is refused exactly when the player's would be, for either e
 }
 
 test "the first bad line is the one that's named, whatever is wrong with later ones" {
-  start = after_waiting(seed: 194, seasons: 1).saved_text()
+  start = seeded_session(194, waits: 1).saved_text()
   faults = ["wait, dig M4\n", "nonsense\n", "\n"]
   expect resumed(start + each(faults) + each(faults) + "wait, wait\n".repeat(20)) fails BadLine {
     number: 7,
@@ -555,7 +558,7 @@ test "the first bad line is the one that's named, whatever is wrong with later o
 test "the computer looks as far ahead as it was last told to, from this season on" {
   (first, foresight) = (each(1, 16), each(1..=16))
   for (season, does_wait) in [(foresight, false), (foresight + 1, true)] {
-    var session = Session.new(game_with_h3_lost_in(season), :south, first)
+    var session = handmade_session(game_with_h3_lost_in(season), :south, first)
     _ = session.respond("foresight {foresight}")
     expect session.respond("wait").has("North waited. South waited.") == does_wait
   }
@@ -563,7 +566,7 @@ test "the computer looks as far ahead as it was last told to, from this season o
 
 test "foresight N lists the floods to come if the computer would otherwise see more than I do" {
   (first, seasons) = (each(1, 6, 7, 12, 16), each(0, 9, 10, 15))
-  var before = Session.new(game_on(bare_terrain(straight)), :south, 1)
+  var before = on_straight_river(:south, 1)
   for _ in 0..seasons { _ = before.respond("wait") }
   before.foresight = first
   listed = floods_listed(before.respond("map"))
@@ -593,7 +596,7 @@ test "undo keeps the foresight, and its prompt lists the floods for it" {
 }
 
 test "an order that's refused, or its forecast, says why" {
-  var session = after_waiting(seed: 7, seasons: 0)
+  var session = seeded_session(7)
   _ = session.respond("reinforce L7")
   expect session.respond("dig L7") == ["L7 already has a wall or a ditch."]
   expect session.respond("reinforce L9") == ["L9 isn't on the river's bank."]
@@ -602,13 +605,13 @@ test "an order that's refused, or its forecast, says why" {
     expect session.respond(line) == ["M7 needs more timber than you have. Clear some trees first."]
   }
 
-  var cut_off = after_waiting(seed: 194, seasons: 4)
+  var cut_off = seeded_session(194, waits: 4)
   _ = cut_off.respond("dig D5")
   expect cut_off.respond("dig D4") == ["D4 is stranded across the water, where your crew can't go."]
 }
 
 test "a story tells of gains, then creep with no change of owner, and then fields within reach" {
-  var session = after_waiting(seed: 13, seasons: 7)
+  var session = seeded_session(13, waits: 7)
   story = """
     The high flood of season 8:
       North gains L7.
@@ -620,7 +623,7 @@ test "a story tells of gains, then creep with no change of owner, and then field
 }
 
 test "a past map is asked for by one number, and has a heading and that season's story" {
-  var session = after_waiting(seed: 7, seasons: 0)
+  var session = seeded_session(7)
   opening_map = copy session.opening()[2..22]
   _ = session.respond("wait")
   expect session.respond("map 0") == ["When the treaty was signed:"] + opening_map
