@@ -5,6 +5,7 @@ import server/scenarios {
 }
 import sim
 import tasks
+import ./messages { changed, quit_warning }
 import ./session { seeded_session }
 
 fn with_tool(scene: fn()) { scenarios.run(main, autostart: false, scene) }
@@ -612,10 +613,7 @@ test "a second quit or the end of the input leaves an unsaved game, with 0 and n
     _ = ask(game, "wait")
     scenarios.set_disk_fault(:ok)
     does_quit = each(true, false)
-    if does_quit {
-      expect ask(game, "quit")
-        == "Your game isn't saved. Type save and a file's name, or quit again.\n"
-    }
+    if does_quit { expect ask(game, "quit") == "{quit_warning}\n" }
 
     shown = game.stdout()
     if does_quit { game.type_text("\nquit\n") } else { game.close_input() }
@@ -623,8 +621,6 @@ test "a second quit or the end of the input leaves an unsaved game, with 0 and n
     expect game.stdout() == shown and read_file("a.txt") == duel_after(0)
   })
 }
-
-const changed = "Couldn't save to a.txt: something else has changed it. Save under another name."
 
 test "a game that was left open doesn't wipe out the seasons of another run" with scenarios {
   with_tool(() => {

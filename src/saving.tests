@@ -3,6 +3,8 @@ import file_details
 import io
 import system { FakeDisk }
 import ./game { SeasonsPlayed }
+import ./messages { changed, quit_warning }
+import ./moves { Move }
 
 with Fs, Disk, FileInfo, FileControl = FakeDisk.new()
 
@@ -42,39 +44,16 @@ test "a failed write is told just above the prompt, or the game's last line" {
   expect undone.last_items(2) == [warning, "Season 16 of 16. Your order, South? (or help)"]
 }
 
-// A line that the player might type, other than `save` and `quit`.
-type Move = wait | dig | undo | foresight(Foresight) | map | mistake | blank
-
-fn Move.line(self) -> Text {
-  match self {
-    :wait => "wait"
-    :dig => "dig B9"
-    :undo => "undo"
-    :foresight(floods) => "foresight {floods}"
-    :map => "map"
-    :mistake => "quit now"
-    :blank => " "
-  }
-}
-
-// An order or an undo that's refused writes nothing, and only one that stands draws a map.
-fn Move.should_write(self, answer: [Text]) -> Bool {
-  match self {
-    :wait | :dig | :undo => answer.any(line => line.contains("A   B   C"))
-    :foresight(_) => true
-    :map | :mistake | :blank => false
-  }
-}
-
 test "every failed write is told once, in the last three lines of an answer that's otherwise as usual" (
   seasons: SeasonsPlayed,
-  moves: [Move; 12],
+  moves: [Move; 14],
 ) {
   set_time_limit(120s)
   var game = game_with_its_folder_away(), unsaved = seeded_session(194)
   warning = "Couldn't save to keep/a.txt: no such file or folder."
   for move in List.filled(seasons, Move.wait) + moves {
-    (answer, usual) = (game.respond(move.line()), unsaved.respond(move.line()))
+    typed = move.line_in(game)
+    (answer, usual) = (game.respond(typed), unsaved.respond(typed))
     if move.should_write(usual) {
       expect answer.last_items(3).has(warning) and answer.last() == usual.last()
       expect answer.size == usual.size + 1 and answer.filter(line => line != warning) == usual
@@ -83,8 +62,6 @@ test "every failed write is told once, in the last three lines of an answer that
     }
   }
 }
-
-const quit_warning = "Your game isn't saved. Type save and a file's name, or quit again."
 
 test "after a failed write, only a quit straight after the warning leaves" {
   var game = game_with_its_folder_away()
@@ -126,7 +103,7 @@ test "quit leaves exactly when the last write worked, or it has just warned me" 
   var is_away = false, is_unsaved = false, was_just_warned = false
   for at, step in steps {
     match step {
-      :play(move) => if move.should_write(game.respond(move.line())) { is_unsaved = is_away }
+      :play(move) => if move.should_write(game.respond(move.line_in(game))) { is_unsaved = is_away }
       :save_again => {
         _ = game.respond("save {name}")
         is_unsaved = is_away
@@ -152,8 +129,6 @@ test "quit leaves exactly when the last write worked, or it has just warned me" 
     expect trial.has_quit == should_leave
   }
 }
-
-const changed = "Couldn't save to a.txt: something else has changed it. Save under another name."
 
 test "another file or a link in the game's place is left alone, and a missing file is made again" {
   var game = game_saved_as("a.txt")
@@ -198,7 +173,7 @@ fn meddle(meddling: Meddling, versions: [List<u8>]) {
       io.save("a.txt", bytes)
       (file, text) = GameFile.open("a.txt", saved_game.bytes_worth_reading)
       var other = Session.resume(saved_game.lines_of(text), file)
-      _ = other.respond(move.line())
+      _ = other.respond(move.line_in(other))
       return
     }
   }
@@ -222,7 +197,8 @@ test "a write goes through exactly when the file is missing, or as this run left
 
     before = Fs.files.get("a.txt").map(bytes => copy bytes)
     (answer, should_write) = if step is :play(move) {
-      (game.respond(move.line()), move.should_write(twin.respond(move.line())))
+      typed = move.line_in(game)
+      (game.respond(typed), move.should_write(twin.respond(typed)))
     } else {
       (game.respond("save a.txt"), true)
     }

@@ -2,6 +2,7 @@ import ./chronicle { chronicle_of }
 import ./game { season_count, timber_from }
 import ./grid { Field, all_fields }
 import ./map { mark_on, symbols_on }
+import ./moves { Move }
 import ./samples {
   bare_terrain, field_named, game_on, game_with_h3_lost_in, ground_at, oxbow, straight,
 }
@@ -28,6 +29,10 @@ pub fn handmade_session(take game: Game, player: Estate, foresight: Foresight) -
 
 pub fn on_straight_river(player: Estate = :south, foresight: Foresight = 2) -> Session {
   handmade_session(game_on(bare_terrain(straight)), player, foresight)
+}
+
+pub fn orders_allowed_in(session: Session) -> List<Order> {
+  session.game().allowed_orders(session.player)
 }
 
 test "an order ends the season, for either estate" {
@@ -514,21 +519,9 @@ fn resumed(text: Str) -> Session {
   Session.resume(saved_game.lines_of(text), GameFile.unsaved())
 }
 
-// A step is an undo, a wait or a new foresight, or picks one of the orders that are allowed.
-type Step = undo | wait | foresight(Foresight) | work(u8)
-
-test "a resumed game is the game that was left" (seed: Int, player: Estate, steps: [Step; 32]) {
+test "a resumed game is the game that was left" (seed: Int, player: Estate, moves: [Move; 64]) {
   var session = seeded_session(seed, player, 1)
-  for step in steps {
-    allowed = session.game().allowed_orders(player)
-    _ = session.respond(match step {
-      :undo => "undo"
-      :foresight(floods) => "foresight {floods}"
-      :work(pick) if allowed.size > 0 => command.order_text(allowed[Int(pick) % allowed.size])
-      else => "wait"
-    })
-  }
-
+  for move in moves { _ = session.respond(move.line_in(session)) }
   expect resumed(session.saved_text()) == session
 }
 
