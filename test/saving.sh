@@ -2,6 +2,20 @@
 # Saves and resumes games with the built program, $PROGRAM, on a real disk.
 set -eu
 
+# Starts a game that reads from 3 and writes to 4.
+start_game() {
+  mkfifo orders replies
+  timeout 60 "$PROGRAM" --seed 194 < orders > replies &
+  exec 3> orders 4< replies
+}
+
+# Fails unless the game leaves at once, with 0.
+quit_game() {
+  echo quit >&3
+  wait $!
+  rm orders replies
+}
+
 # Gives the running game a line, and waits for the line of its answer that has the pattern.
 ask() {
   echo "$1" >&3
@@ -15,9 +29,7 @@ ask() {
 
 # While the file's folder is away, play goes on. Once it's back, the next season catches up.
 mkdir keep
-mkfifo orders replies
-timeout 60 "$PROGRAM" --seed 194 < orders > replies &
-exec 3> orders 4< replies
+start_game
 ask 'save keep/a.txt' 'Saved to keep/a.txt.'
 mv keep away
 ask wait 'Season 2 of 16'
@@ -27,14 +39,11 @@ test ! -e keep
 mv away keep
 ask wait 'Season 3 of 16'
 test "$(tail -n +6 keep/a.txt)" = "$(printf 'reinforce M4, wait\nreinforce C4, wait')"
-echo quit >&3
-wait $!
+quit_game
 
 # A new foresight stands while the folder is away, and the next season writes it.
 rm keep/a.txt
-mkfifo orders2 replies2
-timeout 60 "$PROGRAM" --seed 194 < orders2 > replies2 &
-exec 3> orders2 4< replies2
+start_game
 ask 'save keep/a.txt' 'Saved to keep/a.txt.'
 mv keep away
 ask 'foresight 1' 'North now looks'
@@ -43,13 +52,10 @@ North now looks 1 flood ahead."
 mv away keep
 ask wait 'Season 2 of 16'
 test "$(tail -n +4 keep/a.txt)" = "$(printf 'foresight 1\nundone 0\nwait, wait')"
-echo quit >&3
-wait $!
+quit_game
 
 # Whatever takes the file's name is left alone, however large, and no write waits for a pipe.
-mkfifo orders3 replies3
-timeout 60 "$PROGRAM" --seed 194 < orders3 > replies3 &
-exec 3> orders3 4< replies3
+start_game
 ask 'save own.txt' 'Saved to own.txt.'
 rm own.txt
 mkfifo own.txt
@@ -68,8 +74,7 @@ ask wait 'Season 2 of 16'
 ask wait 'Season 3 of 16'
 test -L own.txt
 test "$(wc -l < target.txt)" -eq 7
-echo quit >&3
-wait $!
+quit_game
 
 # Any path can be saved to and resumed, even one that isn't text.
 for name in "$PWD/whole path.txt" ../above.txt "$(printf 'caf\351')"; do
