@@ -1,5 +1,6 @@
 import ./random_games { PlayedSeason, finished_random_game, random_seasons }
 import ./samples { bare_terrain, field_named, game_on, ground_at, order_to, oxbow, straight }
+import ./session { flood_after, seeded_session }
 import ./terrain { Flood }
 
 fn tell(edit game: Game, orders: Orders) -> List<Text> {
@@ -149,4 +150,55 @@ test "the banks that the next flood will wear" {
 test "a bank that's struck twice is listed once, with the wear of both" {
   rows = banks(game_on(bare_terrain(oxbow))).map(row => row.words().list().join(" "))
   expect rows.filter(row => row.starts_with("G5 ")) == ["G5 South loam 26 4"]
+}
+
+test "a story tells of gains, then creep with no change of owner, and then fields within reach" {
+  var session = seeded_session(13, waits: 7)
+  story = """
+    The high flood of season 8:
+      North gains L7.
+      The river creeps past J7, with no change of owner.
+      North can reach J7 again.
+    """
+  expect session.respond("wait").join("\n").contains("\n{story}\n\n")
+  expect session.respond("look J7") == ["J7 is North's: silt, with a strength of 14."]
+}
+
+test "a field that crept before a cutoff put the river back is named, wherever that flood is told" {
+  var session = seeded_session(3284, :north)
+  for line in ["dig M6", "clear D3"] { _ = session.respond(line) }
+  story = """
+      South gains C3 L4 M6.
+      CUTOFF! The river breaks through at L6, and the border stays behind.
+      South keeps M6, stranded across the water.
+      The border moved at M6 by creep, before the cutoff.
+    """
+  expect session.respond("dig C3").join("\n").contains("flood of season 3:\n{story}\n\n")
+  for line in ["history", "map 3"] {
+    expect session.respond(line).join("\n").ends_with("flood of season 3:\n{story}")
+  }
+}
+
+test "a forecast names such a field too, and not one that was only stranded" {
+  var session = seeded_session(848, waits: 3)
+  expect session.respond("forecast")
+    .join("\n")
+    .contains(
+      "  South keeps I3 I4, stranded across the water.\n"
+        + "  The border moved at I3 by creep, before the cutoff.\nThe "
+    )
+}
+
+test "several such fields are named row by row" {
+  var session = seeded_session(1884, waits: 7)
+  expect flood_after(edit session, "wait").last()
+    == "The border moved at F7 E8 C9 by creep, before the cutoff."
+}
+
+test "a creep that a cutoff leaves on its new bank needs no more telling" {
+  var session = seeded_session(13, waits: 4)
+  events = flood_after(edit session, "wait")
+  expect events.has("North gains I6.")
+  expect events.has("CUTOFF! The river breaks through at J7, and the border stays behind.")
+  expect not events.any(event => event.contains("The border moved"))
 }

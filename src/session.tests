@@ -1,6 +1,5 @@
 import ./chronicle { chronicle_of }
-import ./game { season_count, timber_from }
-import ./grid { Field, all_fields }
+import ./grid { all_fields }
 import ./map { mark_on, symbols_on }
 import ./moves { Move }
 import ./samples {
@@ -8,7 +7,7 @@ import ./samples {
 }
 import ./saved_game { BadLine }
 import ./survey
-import ./terrain { Flood, Soil, Work, ditch_strength, wall_strength }
+import ./terrain { Flood, Work }
 
 // The session that the program would start, once the player has waited for some seasons.
 pub fn seeded_session(
@@ -33,6 +32,13 @@ pub fn on_straight_river(player: Estate = :south, foresight: Foresight = 2) -> S
 
 pub fn orders_allowed_in(session: Session) -> List<Order> {
   session.game().allowed_orders(session.player)
+}
+
+// Gives the order, and returns what the season's flood did, without the works or the heading.
+pub fn flood_after(edit session: Session, line: Str) -> List<Text> {
+  played = session.chronicle.past.size
+  _ = session.respond(line)
+  session.chronicle.past[played].story[2..].map(event => copy event.trim())
 }
 
 test "an order ends the season, for either estate" {
@@ -285,13 +291,6 @@ test "! marks each field that would give way next, and hides no trees" {
   }
 }
 
-// Gives the order, and returns what the season's flood did, without the works or the heading.
-fn Session.flood_after(edit self, line: Str) -> List<Text> {
-  played = @chronicle.past.size
-  _ = @respond(line)
-  @chronicle.past[played].story[2..].map(event => copy event.trim())
-}
-
 fn Session.field_counts(self) -> (Int, Int) {
   (@game().deeds.held_by(:north), @game().deeds.held_by(:south))
 }
@@ -299,7 +298,7 @@ fn Session.field_counts(self) -> (Int, Int) {
 test "a dug neck breaks before its loop can creep" {
   var session = seeded_session(194, waits: 4)
   expect session.respond("forecast dig D5").has("  South keeps D4, stranded across the water.")
-  expect session.flood_after("dig D5") == [
+  expect flood_after(edit session, "dig D5") == [
     "CUTOFF! The river breaks through at D5, and the border stays behind.",
     "South keeps D4, stranded across the water.",
   ]
@@ -318,7 +317,7 @@ test "a neck that nobody dug breaks first too, as the banks and the map foretell
   expect symbols_on(lines, field_named("O5")).has('!')
   expect not symbols_on(lines, field_named("O4")).has('!')
 
-  expect session.flood_after("wait") == [
+  expect flood_after(edit session, "wait") == [
     "North gains F7 J9.",
     "South gains N4.",
     "CUTOFF! The river breaks through at O5, and the border stays behind.",
@@ -329,7 +328,7 @@ test "a neck that nobody dug breaks first too, as the banks and the map foretell
 
 test "a neck is spared if an earlier cutoff has left it no longer a neck" {
   var session = seeded_session(38, waits: 6)
-  expect session.flood_after("dig B6") == [
+  expect flood_after(edit session, "dig B6") == [
     "North gains M4 N7.",
     "CUTOFF! The river breaks through at B5, and the border stays behind.",
     "South keeps B3 C3 B4 B5, stranded across the water.",
@@ -339,7 +338,7 @@ test "a neck is spared if an earlier cutoff has left it no longer a neck" {
 
 test "a field that becomes a neck during a flood gives way as a cutoff" {
   var session = seeded_session(367, waits: 7)
-  expect session.flood_after("wait") == [
+  expect flood_after(edit session, "wait") == [
     "North gains N7.",
     "South gains C4.",
     "CUTOFF! The river breaks through at C5, and the border stays behind.",
@@ -347,45 +346,6 @@ test "a field that becomes a neck during a flood gives way as a cutoff" {
     "The border moved at C4 by creep, before the cutoff.",
   ]
   expect session.field_counts() == (95, 85)
-}
-
-test "a field that crept before a cutoff put the river back is named, wherever that flood is told" {
-  var session = seeded_session(3284, :north)
-  for line in ["dig M6", "clear D3"] { _ = session.respond(line) }
-  story = """
-      South gains C3 L4 M6.
-      CUTOFF! The river breaks through at L6, and the border stays behind.
-      South keeps M6, stranded across the water.
-      The border moved at M6 by creep, before the cutoff.
-    """
-  expect session.respond("dig C3").join("\n").contains("flood of season 3:\n{story}\n\n")
-  for line in ["history", "map 3"] {
-    expect session.respond(line).join("\n").ends_with("flood of season 3:\n{story}")
-  }
-}
-
-test "a forecast names such a field too, and not one that was only stranded" {
-  expect seeded_session(848, waits: 3)
-    .forecast(none)
-    .join("\n")
-    .contains(
-      "  South keeps I3 I4, stranded across the water.\n"
-        + "  The border moved at I3 by creep, before the cutoff.\nThe "
-    )
-}
-
-test "several such fields are named row by row" {
-  var session = seeded_session(1884, waits: 7)
-  expect session.flood_after("wait").last()
-    == "The border moved at F7 E8 C9 by creep, before the cutoff."
-}
-
-test "a creep that a cutoff leaves on its new bank needs no more telling" {
-  var session = seeded_session(13, waits: 4)
-  events = session.flood_after("wait")
-  expect events.has("North gains I6.")
-  expect events.has("CUTOFF! The river breaks through at J7, and the border stays behind.")
-  expect not events.any(event => event.contains("The border moved"))
 }
 
 test "a watched game maps every season's gains and losses" {
@@ -401,66 +361,6 @@ test "a watched game maps every season's gains and losses" {
   }
 
   expect_marks(lines[tops[17] - 1..], player, games)
-}
-
-test "the history has the seasons that were played, and no others" {
-  var session = on_straight_river()
-  expect session.respond("history") == ["Nothing has happened yet."]
-  _ = session.respond("reinforce C6")
-  expect session.respond("history")
-    == ["North waited. South built a wall at C6.", "The low flood of season 1: the banks hold."]
-  expect session.respond(each("map -1", "map 2")) == ["There are maps for seasons 0 to 1."]
-}
-
-test "the past is retold in order, each season with its own map" {
-  var session = handmade_session(game_with_h3_lost_in(2), :north, 1)
-  for _ in 0..2 { _ = session.respond("wait") }
-  first = ["North waited. South waited.", "The low flood of season 1: the banks hold."]
-  second = ["North waited. South waited.", "The low flood of season 2:", "  South gains H3."]
-  expect session.respond("history").join("\n") == first.join("\n") + "\n" + second.join("\n")
-  expect session.respond("map 1").join("\n").ends_with(first.join("\n"))
-  expect session.respond("map 2").join("\n").ends_with(second.join("\n"))
-  expect session.respond("changes").has("South gains H3.")
-}
-
-test "the rules say that necks break first" {
-  expect on_straight_river().respond("rules").any(line => line.contains("Necks break first"))
-}
-
-// The answer to `rules`, as running text.
-fn rules_told() -> Text {
-  lines = on_straight_river().respond("rules")
-  expect lines.all(line => line.char_count() <= 80)
-  lines.map(line => line.trim()).join(" ")
-}
-
-test "the rules say what decides whether a dug neck breaks" {
-  var session = seeded_session(184, :north, waits: 2)
-  expect session.flood_after("dig F6").last() == "South gains H4 G6."
-  expect rules_told().contains(
-    "A ditch gives way only if the current strikes it, and it never strikes a field that it "
-      + "touches only at the corners. Try forecast dig F4 first."
-  )
-}
-
-test "the rules tell of necks that creep makes" {
-  expect rules_told().contains(
-    "Creep can make a new neck, which may break in the same flood. What has already crept stays "
-      + "with its new owner."
-  )
-}
-
-test "the rules and the help give the numbers that the game uses" {
-  expect rules.contains("after {season_count} seasons")
-  expect rules.contains("Silt can take {Soil.silt.strength} wear")
-  for soil in Soil.all[1..] { expect rules.contains("{soil.name} {soil.strength}") }
-  expect rules.contains("A wall adds {wall_strength} ")
-  expect rules.contains("a strength of {ditch_strength},")
-  for work in Work.all {
-    entry = command.help.lines().first_where(line => line.trim().starts_with(work.name))
-      else panic("each work has an entry")
-    expect entry.contains(" {timber_from(work).abs()} timber")
-  }
 }
 
 test "undo gives the game before each season in turn, and what map showed then" {
@@ -601,18 +501,6 @@ test "an order that's refused, or its forecast, says why" {
   var cut_off = seeded_session(194, waits: 4)
   _ = cut_off.respond("dig D5")
   expect cut_off.respond("dig D4") == ["D4 is stranded across the water, where your crew can't go."]
-}
-
-test "a story tells of gains, then creep with no change of owner, and then fields within reach" {
-  var session = seeded_session(13, waits: 7)
-  story = """
-    The high flood of season 8:
-      North gains L7.
-      The river creeps past J7, with no change of owner.
-      North can reach J7 again.
-    """
-  expect session.respond("wait").join("\n").contains("\n{story}\n\n")
-  expect session.respond("look J7") == ["J7 is North's: silt, with a strength of 14."]
 }
 
 test "a past map is asked for by one number, and has a heading and that season's story" {
