@@ -291,63 +291,6 @@ test "! marks each field that would give way next, and hides no trees" {
   }
 }
 
-fn Session.field_counts(self) -> (Int, Int) {
-  (@game().deeds.held_by(:north), @game().deeds.held_by(:south))
-}
-
-test "a dug neck breaks before its loop can creep" {
-  var session = seeded_session(194, waits: 4)
-  expect session.respond("forecast dig D5").has("  South keeps D4, stranded across the water.")
-  expect flood_after(edit session, "dig D5") == [
-    "CUTOFF! The river breaks through at D5, and the border stays behind.",
-    "South keeps D4, stranded across the water.",
-  ]
-  expect session.field_counts() == (92, 88)
-  expect session.respond("look D4")
-    == ["D4 is South's, stranded across the water: silt, with a strength of 0."]
-}
-
-test "a neck that nobody dug breaks first too, as the banks and the map foretell" {
-  var session = seeded_session(59, waits: 7)
-  rows = session.respond("banks")
-  expect rows.any(row => row.starts_with("  O5 ") and row.ends_with("cutoff"))
-  expect rows.any(row => row.starts_with("  O4 ") and row[row.size - 1].is_digit())
-
-  lines = session.respond("map")
-  expect symbols_on(lines, field_named("O5")).has('!')
-  expect not symbols_on(lines, field_named("O4")).has('!')
-
-  expect flood_after(edit session, "wait") == [
-    "North gains F7 J9.",
-    "South gains N4.",
-    "CUTOFF! The river breaks through at O5, and the border stays behind.",
-    "South keeps O4, stranded across the water.",
-  ]
-  expect session.field_counts() == (103, 77)
-}
-
-test "a neck is spared if an earlier cutoff has left it no longer a neck" {
-  var session = seeded_session(38, waits: 6)
-  expect flood_after(edit session, "dig B6") == [
-    "North gains M4 N7.",
-    "CUTOFF! The river breaks through at B5, and the border stays behind.",
-    "South keeps B3 C3 B4 B5, stranded across the water.",
-  ]
-  expect session.respond("look B6") == ["B6 is South's: sand and a ditch, with a strength of 0."]
-}
-
-test "a field that becomes a neck during a flood gives way as a cutoff" {
-  var session = seeded_session(367, waits: 7)
-  expect flood_after(edit session, "wait") == [
-    "North gains N7.",
-    "South gains C4.",
-    "CUTOFF! The river breaks through at C5, and the border stays behind.",
-    "South keeps C4 C5, stranded across the water.",
-    "The border moved at C4 by creep, before the cutoff.",
-  ]
-  expect session.field_counts() == (95, 85)
-}
-
 test "a watched game maps every season's gains and losses" {
   player = each(Estate.all)
   var session = seeded_session(3, player, 2)

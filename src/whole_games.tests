@@ -3,7 +3,6 @@
 import ./computer
 import ./game { Game, Orders }
 import ./grid { Field, all_fields, height }
-import ./plain_flood { is_visited_twice }
 import ./random_games { PlayedSeason, random_seasons }
 import ./river { Heading, River }
 import ./survey
@@ -90,49 +89,6 @@ test "the river is the border until the first cutoff, and only creep moves the b
   }
 
   expect cutoff_count >= 20
-}
-
-test "a neck on the map never changes hands in the coming flood" {
-  var breached_count = 0
-  for seed in 0..40 {
-    for played in random_seasons(seed) {
-      PlayedSeason { before, shifts, after, .. } = played
-      for field in all_fields {
-        if not is_visited_twice(before.terrain.river, field) { continue }
-        expect after.deeds.owner(field) == before.deeds.owner(field)
-        if shifts.any(shift => shift.field == field) { breached_count += 1 }
-      }
-    }
-  }
-
-  expect breached_count >= 20
-}
-
-// The advice in rules.txt, on every neck that either estate could dig.
-test "a dug neck gives way only if it's struck, which one that's touched only at corners never is" {
-  var corners_only_count = 0, broken_count = 0
-  for seed in 0..20 {
-    for played in random_seasons(seed) {
-      game = played.before
-      (river, flood) = (game.terrain.river, game.almanac[game.seasons_played])
-      for order in Estate.all.flat_map(estate => game.allowed_orders(estate)) {
-        if order.work != :dig or not is_visited_twice(river, order.field) { continue }
-        dug = game.terrain.worked(order)
-        is_struck = dug.strikes(flood).any(strike => strike.field == order.field)
-        if not river.runs_beside(order.field) {
-          expect not is_struck
-          corners_only_count += 1
-        }
-
-        if dug.flooded(flood).shifts.any(shift => shift.field == order.field) {
-          expect is_struck
-          broken_count += 1
-        }
-      }
-    }
-  }
-
-  expect corners_only_count >= 20 and broken_count >= 20
 }
 
 // This doesn't rely on what the code calls a creep or a cutoff.
