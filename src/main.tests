@@ -1,14 +1,41 @@
-// These tests run the real main on a simulated machine.
+// Options, input and output. These run the real main on a simulated machine, and so does any other
+// test that calls with_tool.
+import sim
+import tasks
 import server/scenarios {
   CommandResult, HostProcess, becomes_true, main_host, read_file, run_command, start_command,
   write_file,
 }
-import sim
-import tasks
 import ./messages { changed, quit_warning }
+import ./sample_files { duel, duel_after }
 import ./session { seeded_session }
 
-fn with_tool(scene: fn()) { scenarios.run(main, autostart: false, scene) }
+pub fn with_tool(scene: fn()) { scenarios.run(main, autostart: false, scene) }
+
+// Starts a game, and waits for its first prompt.
+pub fn start_game(arguments: Str) -> HostProcess {
+  game = start_command(arguments)
+  expect becomes_true(1s, () => game.stdout().ends_with("(or help)\n"))
+  game
+}
+
+// Types a line, and returns its answer.
+pub fn ask(game: HostProcess, line: Str) -> Text {
+  seen = game.stdout().size
+  game.type_text("{line}\n")
+  expect becomes_true(1s, () => game.stdout().size > seen)
+  game.stdout()[seen..]
+}
+
+pub fn file_names() -> List<Text> {
+  main_host().edit_disk((edit disk) => disk.files.keys().sorted())
+}
+
+// Whether the text has each of these, one after another.
+pub fn has_in_order(text: Str, parts: [Str]) -> Bool {
+  [first, ..] = parts else return true
+  text.cut_text(first).1 is some(rest) and has_in_order(rest, parts[1..])
+}
 
 test "a whole game ends with a verdict, and its seed repeats it" with scenarios {
   with_tool(() => {
@@ -70,32 +97,6 @@ test "the options reach the game, and the foresight is 4 unless it's given" with
   })
 }
 
-// Returns each prompt's list of floods.
-fn floods_to_come(options: Str, input: Str = "") -> List<Text> {
-  shown = run_command("--seed 194 {options}", input: input).stdout
-  shown.lines().filter_map(line => line.strip_prefix("Floods to come: ").map(rest => copy rest))
-}
-
-test "the prompt shows as many floods as the computer sees" with scenarios {
-  with_tool(() => {
-    all_sixteen =
-      "low, great, high, low, high, high, high, low, high, low, high, low, low, low, low, high."
-    expect floods_to_come("--foresight 16", input: "map\n") == [all_sixteen, all_sixteen]
-
-    prompts = floods_to_come("--foresight 7", input: "wait\n".repeat(9))
-    expect prompts[0] == "low, great, high, low, high, high, high, ..."
-    expect prompts[8] == "high, low, high, low, low, low, low, ..."
-    expect prompts[9] == "low, high, low, low, low, low, high."
-  })
-}
-
-test "the prompt shows six floods if the computer sees no more" with scenarios {
-  with_tool(() => {
-    expect floods_to_come(each("--foresight 1", "", "--foresight 4", "--foresight 6"))
-      == ["low, great, high, low, high, high, ..."]
-  })
-}
-
 test "a new valley can be played again by the seed in its title" with scenarios {
   with_tool(() => {
     openings = List.filled_by(3, _ => run_command("").stdout)
@@ -128,16 +129,6 @@ test "the opening in README.md can be played" with scenarios {
   })
 }
 
-// Whether the text has each of these, one after another.
-fn has_in_order(text: Str, parts: [Str]) -> Bool {
-  [first, ..] = parts else return true
-  text.cut_text(first).1 is some(rest) and has_in_order(rest, parts[1..])
-}
-
-fn file_names() -> List<Text> {
-  main_host().edit_disk((edit disk) => disk.files.keys().sorted())
-}
-
 test "seasons can be taken back after the end, and a game that's never saved writes nothing"
     with scenarios {
   with_tool(() => {
@@ -152,38 +143,6 @@ test "seasons can be taken back after the end, and a game that's never saved wri
     ])
     expect file_names() == []
   })
-}
-
-const duel: Str = """
-  The River Is the Border, saved game 1
-  seed 194
-  estate south
-  foresight 4
-  undone 0
-  reinforce M4, wait
-  reinforce C4, wait
-  clear B2, wait
-  reinforce N5, wait
-  clear F6, dig D5
-
-  """
-
-// The file of that game after its first few seasons.
-fn duel_after(seasons: Size) -> Text { duel.lines()[..5 + seasons].join("\n") + "\n" }
-
-// Starts a game, and waits for its first prompt.
-fn start_game(arguments: Str) -> HostProcess {
-  game = start_command(arguments)
-  expect becomes_true(1s, () => game.stdout().ends_with("(or help)\n"))
-  game
-}
-
-// Types a line, and returns its answer.
-fn ask(game: HostProcess, line: Str) -> Text {
-  seen = game.stdout().size
-  game.type_text("{line}\n")
-  expect becomes_true(1s, () => game.stdout().size > seen)
-  game.stdout()[seen..]
 }
 
 test "a saved game's file keeps up with it, even if the program is killed" with scenarios {
@@ -470,89 +429,6 @@ test "if two runs write a shared file at once, the first keeps it and the other 
     expect ask(games[winner], "save a.txt") == "Saved to a.txt.\n"
     expect ask(games[1 - winner], "save a.txt") == "{changed}\n"
     expect read_file("a.txt") == texts[winner]
-  })
-}
-
-test "the foresight can be asked for, and a new one decides this season's order" with scenarios {
-  with_tool(() => {
-    game = start_game("--seed 194")
-    expect ask(game, "help").contains("foresight 2")
-    expect ask(game, "foresight") == "North looks 4 floods ahead.\n"
-    for _ in 0..2 {
-      expect ask(game, "foresight 1") == "North now looks 1 flood ahead.\n"
-    }
-
-    expect ask(game, "foresight") == "North looks 1 flood ahead.\n"
-    expect has_in_order(ask(game, "wait"), ["North waited. South waited.", "Season 2 of 16."])
-  })
-}
-
-test "a new foresight changes the rest of the game, and none of its past" with scenarios {
-  with_tool(() => {
-    game = start_game("--seed 194")
-    for _ in 0..2 { _ = ask(game, "wait") }
-    questions = ["hint", "forecast", "history", "changes", "map"]
-    answers = questions.map(line => ask(game, line))
-    expect answers[0] == "In your place, the computer would reinforce O7.\n"
-    expect ask(game, "FORESIGHT 1") == "North now looks 1 flood ahead.\n"
-    expect questions.map(line => ask(game, line)) == answers
-
-    for _ in 0..13 { _ = ask(game, "wait") }
-    expect ask(game, "wait")
-      .contains("\nThe treaty has run its term. North wins by 110 fields to 70.\n")
-    expect ask(game, "foresight 3") == "North now looks 3 floods ahead.\n"
-    expect run_command("--seed 194", input: "wait\n".repeat(16)).stdout
-      .contains("111 fields to 69.")
-  })
-}
-
-test "after an undo, the computer chooses again by the foresight that was last set" with scenarios {
-  with_tool(() => {
-    game = start_game("--seed 194")
-    for _ in 0..4 { _ = ask(game, "wait") }
-    expect ask(game, "wait").contains("North cleared the trees at F6. South waited.")
-    for line in ["foresight 5", "undo"] { _ = ask(game, line) }
-    expect ask(game, "foresight") == "North looks 5 floods ahead.\n"
-    expect has_in_order(ask(game, "wait"), [
-      "North dug a ditch at B4. South waited.",
-      "North has 92 fields and 0 timber. South has 88 fields and 4 timber.",
-    ])
-  })
-}
-
-test "South's foresight can be lowered, and the prompt then shows six floods" with scenarios {
-  with_tool(() => {
-    options = "--seed 7 --estate north --foresight 8"
-    game = start_game(options)
-    expect ask(game, "foresight 2") == "South now looks 2 floods ahead.\n"
-    expect has_in_order(ask(game, "wait"), [
-      "North waited. South built a wall at C7.",
-      "\nFloods to come: high, great, high, low, high, great, ...\n",
-    ])
-    expect run_command(options, input: "wait\n").stdout.contains("South built a wall at L7.")
-  })
-}
-
-test "a foresight that reaches past the prompt's floods shows them" with scenarios {
-  with_tool(() => {
-    game = start_game("--seed 194")
-    expect ask(game, "foresight 6") == "North now looks 6 floods ahead.\n"
-    expect ask(game, "foresight 7")
-      == "North now looks 7 floods ahead.\n"
-        + "Floods to come: low, great, high, low, high, high, high, ...\n"
-    expect ask(game, "foresight 7") == "North now looks 7 floods ahead.\n"
-  })
-}
-
-test "a wrong foresight changes nothing" with scenarios {
-  with_tool(() => {
-    game = start_game("--seed 194")
-    for rest in ["0", "17", "-1", "two", "2 3", "99999999999999999999"] {
-      expect ask(game, "foresight {rest}") == "Give a number from 1 to 16, as in: foresight 2\n"
-    }
-
-    expect ask(game, "wait").contains("North built a wall at M4. South waited.")
-    expect file_names() == []
   })
 }
 

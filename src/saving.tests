@@ -5,21 +5,9 @@ import system { FakeDisk }
 import ./game { SeasonsPlayed }
 import ./messages { changed, quit_warning }
 import ./moves { Move }
+import ./sample_files { game_saved_as, game_with_its_folder_away }
 
 with Fs, Disk, FileInfo, FileControl = FakeDisk.new()
-
-fn game_saved_as(name: Str) -> Session {
-  var game = seeded_session(194)
-  expect game.respond("save {name}") == ["Saved to {name}."]
-  game
-}
-
-fn game_with_its_folder_away() -> Session {
-  io.make_folders("keep")
-  game = game_saved_as("keep/a.txt")
-  io.rename("keep", "away")
-  game
-}
 
 test "a failed write is told just above the prompt, or the game's last line" {
   var game = game_with_its_folder_away()

@@ -3,8 +3,7 @@ import ./grid { all_fields }
 import ./moves { Move }
 import ./samples { bare_terrain, game_on, game_with_h3_lost_in, straight }
 import ./saved_game { BadLine }
-import ./survey
-import ./terrain { Flood, Work }
+import ./terrain { Work }
 
 // The session that the program would start, once the player has waited for some seasons.
 pub fn seeded_session(
@@ -38,6 +37,13 @@ pub fn flood_after(edit session: Session, line: Str) -> List<Text> {
   session.chronicle.past[played].story[2..].map(event => copy event.trim())
 }
 
+// These set one field, and so give what a command should leave if it changes nothing else.
+pub fn with_foresight(session: Session, foresight: Foresight) -> Session {
+  Session { ..session, foresight }
+}
+
+pub fn with_undone(session: Session, undone: Undone) -> Session { Session { ..session, undone } }
+
 test "an order ends the season, for either estate" {
   (player, name) = each((Estate.north, "C5"), (Estate.south, "C6"))
   var session = on_straight_river(player)
@@ -67,52 +73,6 @@ test "the computer's order is the same whatever the player orders" {
   expect replies.size == 1
 }
 
-test "the computer looks as far ahead as it was told to" {
-  foresight = each(1..=16)
-  for (season, does_wait) in [(foresight, false), (foresight + 1, true)] {
-    var session = handmade_session(game_with_h3_lost_in(season), :south, foresight)
-    expect session.respond("wait").has("North waited. South waited.") == does_wait
-
-    // When it plays both estates, that goes for the player's too.
-    var watched = handmade_session(game_with_h3_lost_in(season), :north, foresight)
-    _ = watched.watch()
-    expect (watched.chronicle.past[0].story[0] == "North waited. South waited.") == does_wait
-  }
-}
-
-fn floods_listed(lines: [Text]) -> Size {
-  line = lines.first_where(line => line.starts_with("Floods to come:")) else panic("it's a prompt")
-  Flood.all.sum(flood => line.count(flood.name))
-}
-
-test "the prompt lists six floods, or the foresight if that's more, or all that are left" {
-  foresight = each(1..=16)
-  var session = on_straight_river(:south, foresight)
-  var lines = session.opening()
-  for left in reverse 1..=16 {
-    count = min(max(6, foresight), left)
-    ending = if count < left { ", ..." } else { "." }
-    expect lines.has("Floods to come: low{", low".repeat(count - 1)}{ending}")
-    lines = session.respond("wait")
-  }
-}
-
-test "the computer's order is the same whatever the floods that the prompt doesn't show" {
-  (player, foresight) = (each(Estate.all), each(1, 6, 7, 12, 16))
-  (seed, seasons) = (each(0..4), each(0, 3))
-  start = survey.new_game(seed)
-  var session = seeded_session(seed, player, foresight, waits: seasons)
-  var almanac = copy start.almanac
-  for edit flood in almanac[seasons + floods_listed(session.respond("map"))..] {
-    flood = if flood == :great { :low } else { :great }
-  }
-
-  var other = handmade_session(Game.new(start.terrain, almanac), player, foresight)
-  for _ in 0..=seasons { _ = other.respond("wait") }
-  _ = session.respond("wait")
-  expect other.respond("history") == session.respond("history")
-}
-
 test "no order is taken after the last season" {
   var session = on_straight_river()
   for _ in 0..15 { _ = session.respond("wait") }
@@ -136,17 +96,6 @@ test "every hint can be followed, and there's no advice after the end" {
   }
 
   for line in ["hint", "banks", "forecast"] { expect session.respond(line) == [game_over] }
-}
-
-test "hints and forecasts look four floods ahead, whatever the computer's foresight" {
-  foresight = each(1, 16)
-  var near = handmade_session(game_with_h3_lost_in(4), :north, foresight)
-  expect near.respond("hint") == ["In your place, the computer would reinforce H3."]
-  expect near.respond("forecast").has("  South gains H3.")
-
-  var far = handmade_session(game_with_h3_lost_in(5), :north, foresight)
-  expect far.respond("hint") == ["In your place, the computer would wait."]
-  expect not far.respond("forecast").has("  South gains H3.")
 }
 
 test "commands that take no time describe the game as it stands, and change nothing" {
@@ -248,46 +197,6 @@ test "the first bad line is the one that's named, whatever is wrong with later o
     number: 7,
     ..,
   }
-}
-
-test "the computer looks as far ahead as it was last told to, from this season on" {
-  (first, foresight) = (each(1, 16), each(1..=16))
-  for (season, does_wait) in [(foresight, false), (foresight + 1, true)] {
-    var session = handmade_session(game_with_h3_lost_in(season), :south, first)
-    _ = session.respond("foresight {foresight}")
-    expect session.respond("wait").has("North waited. South waited.") == does_wait
-  }
-}
-
-test "foresight N lists the floods to come if the computer would otherwise see more than I do" {
-  (first, seasons) = (each(1, 6, 7, 12, 16), each(0, 9, 10, 15))
-  var before = on_straight_river(:south, 1)
-  for _ in 0..seasons { _ = before.respond("wait") }
-  before.foresight = first
-  listed = floods_listed(before.respond("map"))
-  for foresight in 2..=16 {
-    var session = copy before
-    answer = session.respond("foresight {foresight}")
-    expect answer[0] == "North now looks {foresight} floods ahead."
-    expect session == Session { ..before, foresight }
-
-    seen = min(foresight, 16 - seasons)
-    if seen > listed {
-      expect answer.size == 2 and floods_listed(answer) == seen
-      expect session.respond("map").has(answer[1])
-    } else {
-      expect answer.size == 1
-    }
-  }
-}
-
-test "undo keeps the foresight, and its prompt lists the floods for it" {
-  var session = on_straight_river()
-  for _ in 0..16 { _ = session.respond("wait") }
-  expect session.respond("foresight 16") == ["North now looks 16 floods ahead."]
-  expect session.respond("map").has("The treaty has run its term, and it's a draw.")
-  for left in 1..=16 { expect floods_listed(session.respond("undo")) == left }
-  expect session == Session { ..on_straight_river(), foresight: 16, undone: 16 }
 }
 
 test "an order that's refused, or its forecast, says why" {
