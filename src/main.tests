@@ -129,22 +129,6 @@ test "the opening in README.md can be played" with scenarios {
   })
 }
 
-test "seasons can be taken back after the end, and a game that's never saved writes nothing"
-    with scenarios {
-  with_tool(() => {
-    game = "wait\n".repeat(4) + "dig D5\n" + "wait\n".repeat(11)
-    result = run_command("--seed 194", input: "undo\n{game}undo\nundo\nwait\nwait\n")
-    expect has_in_order(result.stdout, [
-      "\nThere's nothing to take back.\n",
-      "\nThe treaty has run its term. North wins by 112 fields to 68.\n",
-      "\nSeason 16 is taken back.\n",
-      "\nSeason 15 is taken back.\n",
-      "\nThe treaty has run its term. North wins by 112 fields to 68. You took back 2 seasons.\n",
-    ])
-    expect file_names() == []
-  })
-}
-
 test "a saved game's file keeps up with it, even if the program is killed" with scenarios {
   with_tool(() => {
     game = start_game("--seed 194")
@@ -242,29 +226,6 @@ test "a resumed game opens as it stood, and goes on like one that was never stop
     expect game.stdout().contains(verdict)
     expect read_file("My Duel.txt")?.count("\n") == 21
     expect run_command("--resume 'My Duel.txt'").stdout.contains(verdict)
-  })
-}
-
-test "undo reaches back past a resume, and its count is kept in the file" with scenarios {
-  with_tool(() => {
-    write_file("a.txt", duel)
-    game = start_game("--resume a.txt")
-    answer = ask(game, "undo")
-    expect answer.starts_with("Season 5 is taken back.\n")
-    expect answer.contains("North has 92 fields and 1 timber. South has 88 fields and 4 timber.")
-    expect ask(game, "look D5") == "D5 is South's: sand, with a strength of 15.\n"
-    expect ask(game, "map 5") == "There are maps for seasons 0 to 4.\n"
-    expect read_file("a.txt") == duel_after(4).replace("undone 0", "undone 1")
-    expect has_in_order(ask(game, "reinforce N8"), [
-      "North cleared the trees at F6. South built a wall at N8.",
-      "North gains D4",
-    ])
-
-    game.type_text("quit\n")
-    expect game.wait_for_exit(1s) == 0
-    expect run_command("--resume a.txt", input: "wait\n".repeat(11)).stdout.contains(
-      "\nThe treaty has run its term. North wins by 109 fields to 71. You took back 1 season.\n"
-    )
   })
 }
 

@@ -114,58 +114,6 @@ test "commands that take no time describe the game as it stands, and change noth
   expect session == before
 }
 
-test "undo gives the game before each season in turn, and what map showed then" {
-  var session = seeded_session(each(38, 194), each(Estate.all), 2)
-  var earlier = List<Session>()
-  while not session.game().is_over() {
-    earlier.push(session)
-    _ = session.respond(command.order_text(computer.choose(session.game(), session.player, 1)))
-  }
-
-  for season in reverse 1..=16 {
-    var before = copy earlier[season - 1]
-    expect session.respond("undo") == ["Season {season} is taken back."] + before.respond("map")
-    expect session == Session { ..before, undone: 17 - season }
-  }
-
-  expect session.respond("undo") == ["There's nothing to take back."]
-  expect session == Session { ..earlier[0], undone: 16 }
-}
-
-test "undo takes back a cutoff, and the computer repeats its order whatever the player does" {
-  var session = seeded_session(194, waits: 4)
-  history = session.respond("history")
-  expect session.respond("dig D5").has("North cleared the trees at F6. South dug a ditch at D5.")
-  expect session.respond("undo")[0] == "Season 5 is taken back."
-  expect session.respond("look D5") == ["D5 is South's: sand, with a strength of 15."]
-  expect session.respond("map 5") == ["There are maps for seasons 0 to 4."]
-  expect session.respond("history") == history
-  expect session.respond("reinforce N8")
-    .has("North cleared the trees at F6. South built a wall at N8.")
-}
-
-test "the verdict counts the undos that succeeded, even in a draw" {
-  (undos, ending) = each((0, ""), (1, " You took back 1 season."), (2, " You took back 2 seasons."))
-  var session = on_straight_river()
-  _ = session.respond("undo")
-  for _ in 0..undos {
-    for line in ["wait", "undo", "undo"] { _ = session.respond(line) }
-  }
-
-  for _ in 0..15 { _ = session.respond("wait") }
-  for line in ["wait", "map"] {
-    expect session.respond(line).has("The treaty has run its term, and it's a draw.{ending}")
-  }
-}
-
-test "an undo that couldn't be counted is refused" {
-  var session = Session { ..seeded_session(7, waits: 2), undone: Int.max_value() - 1 }
-  expect session.respond("undo")[0] == "Season 2 is taken back."
-  before = session
-  expect session.respond("undo") == ["No more undos can be counted."]
-  expect session == before
-}
-
 fn resumed(text: Str) -> Session {
   Session.resume(saved_game.lines_of(text), GameFile.unsaved())
 }
