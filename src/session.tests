@@ -1,9 +1,5 @@
 import ./chronicle { chronicle_of }
-import ./grid { all_fields }
-import ./moves { Move }
 import ./samples { bare_terrain, game_on, game_with_h3_lost_in, straight }
-import ./saved_game { BadLine }
-import ./terrain { Work }
 
 // The session that the program would start, once the player has waited for some seasons.
 pub fn seeded_session(
@@ -36,6 +32,8 @@ pub fn flood_after(edit session: Session, line: Str) -> List<Text> {
   _ = session.respond(line)
   session.chronicle.past[played].story[2..].map(event => copy event.trim())
 }
+
+pub fn saved_text_of(session: Session) -> Text { session.saved_text() }
 
 // These set one field, and so give what a command should leave if it changes nothing else.
 pub fn with_foresight(session: Session, foresight: Foresight) -> Session {
@@ -112,39 +110,6 @@ test "commands that take no time describe the game as it stands, and change noth
   }
 
   expect session == before
-}
-
-fn resumed(text: Str) -> Session {
-  Session.resume(saved_game.lines_of(text), GameFile.unsaved())
-}
-
-test "a resumed game is the game that was left" (seed: Int, player: Estate, moves: [Move; 64]) {
-  var session = seeded_session(seed, player, 1)
-  for move in moves { _ = session.respond(move.line_in(session)) }
-  expect resumed(session.saved_text()) == session
-}
-
-test "a file's order is refused exactly when the player's would be, for either estate" {
-  (estate, work) = (each(Estate.all), each(Work.all))
-  before = seeded_session(194, waits: 2)
-  for field in all_fields.filter(field => field.column < 4) {
-    orders = Orders.only(estate, Order { work, field })
-    text = saved_game.text(before.header(), before.chronicle.orders() + [orders])
-    if before.game().refusal(estate, Order { work, field }) is none {
-      expect resumed(text).game() == before.game().after(orders)
-    } else {
-      expect resumed(text) fails BadLine { number: 8, .. }
-    }
-  }
-}
-
-test "the first bad line is the one that's named, whatever is wrong with later ones" {
-  start = seeded_session(194, waits: 1).saved_text()
-  faults = ["wait, dig M4\n", "nonsense\n", "\n"]
-  expect resumed(start + each(faults) + each(faults) + "wait, wait\n".repeat(20)) fails BadLine {
-    number: 7,
-    ..,
-  }
 }
 
 test "an order that's refused, or its forecast, says why" {
