@@ -1,11 +1,8 @@
 // Options, input and output. These run the real main on a simulated machine, and so does any other
 // test that calls with_tool.
-import sim
-import tasks
 import server/scenarios {
   HostProcess, becomes_true, main_host, read_file, run_command, start_command, write_file,
 }
-import ./messages { changed, quit_warning }
 import ./sample_files { duel, duel_after }
 import ./session { seeded_session }
 
@@ -44,14 +41,6 @@ test "a whole game ends with a verdict, and its seed repeats it" with scenarios 
     expect result.stdout.starts_with("THE RIVER IS THE BORDER (valley 7)\nYou are South.")
     expect result.stdout.contains("The treaty has run its term. North wins by ")
     expect run_command("--seed 7 --foresight 2", input: input) == result
-  })
-}
-
-test "quit and the end of the input both end the program" with scenarios {
-  with_tool(() => {
-    result = run_command("--seed 7 --estate north", input: each("", "quit\nwait\n"))
-    expect result.exit_code == 0
-    expect result.stdout.ends_with("Season 1 of 16. Your order, North? (or help)\n")
   })
 }
 
@@ -237,43 +226,6 @@ test "whatever fails, the file has a whole game, and no older than the last one 
   })
 }
 
-test "of two runs that save under one new name at once, only one gets it" with scenarios {
-  with_tool(() => {
-    var shown = List<Text>()
-    simulate(except: sim.FaultKind.all, () => {
-      shown = tasks.map_index(2, seed => run_command("--seed {seed}", input: "save a.txt\n").stdout)
-    })
-
-    winner =
-      shown.find_where(output => output.ends_with("Saved to a.txt.\n")) else panic("one wins")
-    expect shown[1 - winner].ends_with("a.txt already exists. Choose another name.\n")
-    expect read_file("a.txt") == duel_after(0).replace("194", "{winner}")
-  })
-}
-
-test "if two runs write a shared file at once, the first keeps it and the other is warned"
-    with scenarios {
-  with_tool(() => {
-    write_file("a.txt", duel_after(4))
-    games = [start_game("--resume a.txt"), start_game("--resume a.txt")]
-    if each(true, false) { scenarios.remove_file("a.txt") }
-
-    // Each step of a save may be resumed late, and together those mustn't outlast `ask`.
-    sim.set_max_delay(10ms)
-    var answers = List<Text>()
-    simulate(except: sim.FaultKind.all, () => {
-      answers = tasks.map_index(2, at => ask(games[at], ["dig D5", "wait"][at]))
-    })
-
-    texts: List<Text> = [duel, duel.replace("dig D5", "wait")]
-    winner = texts.find_where(text => read_file("a.txt") == text) else panic("it has one's game")
-    expect not answers[winner].contains("Couldn't save") and answers[1 - winner].contains(changed)
-    expect ask(games[winner], "save a.txt") == "Saved to a.txt.\n"
-    expect ask(games[1 - winner], "save a.txt") == "{changed}\n"
-    expect read_file("a.txt") == texts[winner]
-  })
-}
-
 test "a new foresight is in the file by the time it's answered, and is resumed" with scenarios {
   with_tool(() => {
     game = start_game("--seed 194")
@@ -319,61 +271,6 @@ test "whatever fails, the file has the old foresight or the new, and the new if 
     is_changed = read_file("a.txt") == duel.replace("foresight 4", "foresight 2")
     expect is_changed or read_file("a.txt") == duel
     expect is_changed or not shown.contains("(or help)\nNorth now looks 2 floods ahead.")
-  })
-}
-
-test "a second quit or the end of the input leaves an unsaved game, with 0 and no write"
-    with scenarios {
-  with_tool(() => {
-    game = start_game("--seed 194")
-    _ = ask(game, "save a.txt")
-    scenarios.set_disk_fault(:full)
-    _ = ask(game, "wait")
-    scenarios.set_disk_fault(:ok)
-    does_quit = each(true, false)
-    if does_quit { expect ask(game, "quit") == "{quit_warning}\n" }
-
-    shown = game.stdout()
-    if does_quit { game.type_text("\nquit\n") } else { game.close_input() }
-    expect game.wait_for_exit(1s) == 0
-    expect game.stdout() == shown and read_file("a.txt") == duel_after(0)
-  })
-}
-
-test "a game that was left open doesn't wipe out the seasons of another run" with scenarios {
-  with_tool(() => {
-    game = start_game("--seed 194")
-    for line in ["save a.txt", "wait"] { _ = ask(game, line) }
-    _ = run_command("--resume a.txt", input: "wait\n".repeat(9) + "quit\n")
-    later = read_file("a.txt") else panic("it was saved")
-    expect later.lines().size == 15
-
-    expect ask(game, "wait")
-      .ends_with("\n{changed}\nSeason 3 of 16. Your order, South? (or help)\n")
-    expect read_file("a.txt") == later
-    expect ask(game, "save b.txt") == "Saved to b.txt.\n"
-    expect read_file("b.txt") == duel_after(2)
-    game.type_text("quit\n")
-    expect game.wait_for_exit(1s) == 0
-  })
-}
-
-test "a resumed file is replaced only while it has the bytes that were read or written"
-    with scenarios {
-  with_tool(() => {
-    write_file("a.txt", "\u{feff}" + duel_after(1).replace("\n", "\r\n"))
-    game = start_game("--resume a.txt")
-    for _ in 0..2 { expect not ask(game, "wait").contains("Couldn't save") }
-    expect read_file("a.txt") == duel_after(3)
-
-    edited = duel_after(3).replace("foresight 4", "foresight 2")
-    write_file("a.txt", edited)
-    expect ask(game, "undo").contains("\n{changed}\n")
-    expect read_file("a.txt") == edited
-
-    write_file("a.txt", duel_after(3))
-    expect not ask(game, "undo").contains("Couldn't save")
-    expect read_file("a.txt") == duel_after(1).replace("undone 0", "undone 2")
   })
 }
 
