@@ -1,6 +1,8 @@
 // What `rules` and `help` tell the player, and that its numbers are the game's.
+import server/scenarios { run_command }
 import ./command
 import ./game { season_count, timber_from }
+import ./main { ask, start_game, with_tool }
 import ./session { flood_after, on_straight_river, seeded_session }
 import ./terrain { Soil, Work, ditch_strength, wall_strength }
 
@@ -43,4 +45,11 @@ test "the rules and the help give the numbers that the game uses" {
       else panic("each work has an entry")
     expect entry.contains(" {timber_from(work).abs()} timber")
   }
+}
+
+test "help and --help tell of saving, resuming and taking back" with scenarios {
+  with_tool(() => {
+    shown = each(run_command("--help").stdout, ask(start_game("--seed 7"), "help"))
+    for word in ["save ", "--resume ", "undo"] { expect shown.contains(word) }
+  })
 }

@@ -1,3 +1,4 @@
+// Orders, hints and the other plain commands, and the sessions that other tests start from.
 import ./chronicle { chronicle_of }
 import ./samples { bare_terrain, game_on, game_with_h3_lost_in, straight }
 
@@ -60,6 +61,21 @@ test "a refused order or a mistake costs nothing" {
   expect session == on_straight_river()
 }
 
+test "an order that's refused, or its forecast, says why" {
+  var session = seeded_session(7)
+  _ = session.respond("reinforce L7")
+  expect session.respond("dig L7") == ["L7 already has a wall or a ditch."]
+  expect session.respond("reinforce L9") == ["L9 isn't on the river's bank."]
+  _ = session.respond("reinforce K7")
+  for line in ["reinforce M7", "forecast reinforce M7"] {
+    expect session.respond(line) == ["M7 needs more timber than you have. Clear some trees first."]
+  }
+
+  var cut_off = seeded_session(194, waits: 4)
+  _ = cut_off.respond("dig D5")
+  expect cut_off.respond("dig D4") == ["D4 is stranded across the water, where your crew can't go."]
+}
+
 test "the computer's order is the same whatever the player orders" {
   start = seeded_session(each(0..3), :south, 2)
   var replies = Set<Text>()
@@ -110,19 +126,4 @@ test "commands that take no time describe the game as it stands, and change noth
   }
 
   expect session == before
-}
-
-test "an order that's refused, or its forecast, says why" {
-  var session = seeded_session(7)
-  _ = session.respond("reinforce L7")
-  expect session.respond("dig L7") == ["L7 already has a wall or a ditch."]
-  expect session.respond("reinforce L9") == ["L9 isn't on the river's bank."]
-  _ = session.respond("reinforce K7")
-  for line in ["reinforce M7", "forecast reinforce M7"] {
-    expect session.respond(line) == ["M7 needs more timber than you have. Clear some trees first."]
-  }
-
-  var cut_off = seeded_session(194, waits: 4)
-  _ = cut_off.respond("dig D5")
-  expect cut_off.respond("dig D4") == ["D4 is stranded across the water, where your crew can't go."]
 }
