@@ -2,7 +2,6 @@
 import server/scenarios { read_file, run_command, write_file }
 import ./command
 import ./computer
-import ./computer
 import ./main { ask, file_names, has_in_order, start_game, with_tool }
 import ./sample_files { duel, duel_after }
 import ./session { Session, on_straight_river, seeded_session, with_undone }
