@@ -116,7 +116,26 @@ test "maps are colored only on a terminal, and not if NO_COLOR is set" with scen
   })
 }
 
-test "the opening in README.md can be played" with scenarios {
+const readme: Str = embed "../README.md"
+
+test "README.md's first game runs as shown" with scenarios {
+  with_tool(() => {
+    expect readme.contains("Start with `tmp/main --seed 7`.")
+    game = start_game("--seed 7")
+    var answer = game.stdout(), answers_shown = 0
+    for block in readme.split_text("```") {
+      if block.strip_prefix("input\n") is some(line) { answer = ask(game, line.trim_suffix("\n")) }
+      if block.strip_prefix("output\n") is some(ending) {
+        expect "\n{answer}".ends_with("\n{ending}")
+        answers_shown += 1
+      }
+    }
+
+    expect answers_shown == 5
+  })
+}
+
+test "the banks, a forecast and a wall can be asked for in one piped game" with scenarios {
   with_tool(() => {
     shown =
       run_command("--seed 7", input: "banks\nforecast reinforce L7\nreinforce L7\nchanges\n").stdout
