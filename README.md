@@ -151,10 +151,11 @@ warning, since nothing in it shows the loss.
 
 Stet's prover has checked the game's main rules for every input, and not only for examples. In short:
 
-- The river is always one connected course, every field has one owner, and a cutoff never changes it.
+- The river is always one connected course, every field has one owner, and a cutoff changes no owner.
 - Erosion doesn't depend on who owns the land or who ordered a work.
 - The computer gives only allowed orders. It doesn't see yours first, or any flood beyond its foresight.
-- Taking a season back restores the game before it, and no saved file can bring about a forbidden season.
+- Playing a season and taking it back gives the game before it.
+- No saved file can bring about a season that the rules forbid.
 - A file is replaced only on condition that it's missing or has the bytes that the run remembers.
 
 The proofs cover the rules, and not the code that reads your commands and prints the answers. So it's
