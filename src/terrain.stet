@@ -248,11 +248,7 @@ fn Terrain.wear_banks(edit self, strikes: [Strike]) {
   spec before = old self
   claim @is_worn_by(strikes, before)
 
-  for at, strike in strikes {
-    invariant every field: Field {
-      @ground(field).is_worn_from(before.ground(field), total_wear(strikes[..at], field))
-    }
-
+  for strike in strikes {
     edit ground = @grounds[strike.field.index()]
     ground.strength = max(ground.strength - strike.wear, 0)
   }
@@ -284,6 +280,10 @@ fn Terrain.move_river(edit self, turns: Turns) -> List<Shift> {
 
   claim every field: Field {
     result.any(shift => shift.field == field) or @ground(field) == before.ground(field)
+  }
+
+  claim every later in 0..result.size {
+    every earlier in 0..later { result[earlier].field != result[later].field }
   }
 
   claim are_in_order(result, due) and @river == moved_by(before.river, result)
