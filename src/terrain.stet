@@ -264,8 +264,7 @@ fn Terrain.order_turns(self, strikes: [Strike]) -> Turns {
   Turns { on_necks, others: breaches }
 }
 
-// Each field gives way in its turn, necks first. It's spared if the water that struck it has
-// already moved, and so is a neck that's no longer one.
+// Each field gives way in its turn, necks first, unless it's spared.
 fn Terrain.move_river(edit self, turns: Turns) -> List<Shift> {
   proved require @is_ready_for(turns)
 
@@ -316,18 +315,27 @@ fn Terrain.move_river(edit self, turns: Turns) -> List<Shift> {
 
     prove if at == 0 { @river.flows_along(strike.stretch) }
 
-    field = strike.field
-    has_given_way = @ground(field).strength > 0
-    if has_given_way or not @river.flows_along(strike.stretch) { continue }
-    if at < turns.on_necks.size and not @river.has_neck_at(field) { continue }
-
-    // allow(slow-guard): only a few fields give way in a flood.
-    movement = @river.break_through(field)
-    @grounds[field.index()] = Ground.new(:silt)
-    shifts.push(Shift { movement, field, facing: strike.facing })
+    if not @is_spared(strike, was_neck: at < turns.on_necks.size) { shifts.push(@give_way(strike)) }
   }
 
   shifts
+}
+
+// A field is spared if the water that struck it has already moved, and so is a neck that's no
+// longer one. A field that has given way has the strength of new silt, so it can't go again.
+fn Terrain.is_spared(self, strike: Strike, was_neck: Bool) -> Bool {
+  @ground(strike.field).strength > 0
+    or not @river.flows_along(strike.stretch)
+    or (was_neck and not @river.has_neck_at(strike.field))
+}
+
+fn Terrain.give_way(edit self, strike: Strike) -> Shift {
+  Strike { field, facing, .. } = strike
+
+  // allow(slow-guard): only a few fields give way in a flood.
+  movement = @river.break_through(field)
+  @grounds[field.index()] = Ground.new(:silt)
+  Shift { movement, field, facing }
 }
 
 // The most that a stretch can swing so far, if it's this many downstream of the next one to be
