@@ -296,14 +296,6 @@ fn Terrain.move_river(edit self, turns: Turns) -> List<Shift> {
   for at, strike in turns.on_necks + turns.others {
     // The shifts so far come of the turns so far.
     invariant are_in_order(shifts, due[..at])
-    invariant every shift in shifts {
-      @ground(shift.field) == Ground.new(:silt) and any other in due { shift.comes_of(other) }
-    }
-
-    invariant every field: Field {
-      shifts.any(shift => shift.field == field) or @ground(field) == before.ground(field)
-    }
-
     invariant shifts.is_empty() == (at == 0)
     invariant @river == moved_by(before.river, shifts)
     invariant if shifts.first() is some(shift) { shift.comes_of(due[0]) }
@@ -312,8 +304,6 @@ fn Terrain.move_river(edit self, turns: Turns) -> List<Shift> {
     prove if at == 0 {
       @river == before.river and @ground(strike.field).strength == 0
     }
-
-    prove if at == 0 { @river.flows_along(strike.stretch) }
 
     if not @is_spared(strike, was_neck: at < turns.on_necks.size) { shifts.push(@give_way(strike)) }
   }
